@@ -1,0 +1,22 @@
+# Notes
+
+## Open questions for the owner
+SPEC.md is silent on these. Each has the answer that the program gives today.
+
+- **Must every allowed drop be used?** No. Beside a protected assignment, a drop can lower the
+  average, so an allowance of 2 means "up to 2".
+- **Does excused work use up a drop?** No.
+- **Is a grade rounded before it gets its letter?** No, so 89.999% is below a boundary of 90. A
+  teacher who rounds can put the boundary at 89.5.
+- **What does the remaining exam count for until it's taken?** Nothing. It's left out of the grade
+  so far, like excused work.
+- **May a score be above its assignment's points?** Yes, as extra credit. That could hide a typing
+  mistake, so the statement points it out. A target never counts on extra credit on the exam.
+
+## Rules that must always hold
+1. No other choice of drops that I'm allowed would give me a higher average.
+2. A protected assignment is never dropped, and I never get more drops than the allowance.
+3. Raising one of my scores never lowers my grade.
+4. Work that I was excused from never counts as zero.
+5. My letter is the highest one whose boundary my exact grade reaches.
+6. If I get the exam score that my statement names, I get that letter. With one point less, I don't.
