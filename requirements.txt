@@ -1,0 +1,1 @@
+# search.py needs only the standard library.
