@@ -1,0 +1,161 @@
+// A category's average, after the best drops. Nothing can be proved about the Python that finds
+// them, so its answer is checked here, and the claims say that only a best answer passes.
+//
+// A choice of drops has a Bool for each item, and totals are in hundredths of a point.
+import ./search { Score, Search }
+import ./work { Category, Item }
+
+part proofs/average
+
+// The average is `earned / possible`. If nothing has been scored, both are 0 and there isn't one.
+pub type Average {
+  pub readonly category: Category,
+  pub readonly dropped: List<Bool>,
+  pub readonly earned: Size,
+  pub readonly possible: Size,
+}
+  claim is_allowed(@category, @dropped)
+  claim @earned == total_earned(@category.items, @dropped)
+  claim @possible == total_possible(@category.items, @dropped)
+
+  // **Best drops.** No other choice that's allowed gives a higher average.
+  claim is_unbeaten(@category, @earned, @possible)
+
+// **Protected work stays,** the allowance is kept to, and the last score is never dropped.
+pub spec fn is_allowed(category: Category, dropped: [Bool]) -> Bool {
+  dropped.size == category.items.size
+    and drop_count(dropped) <= category.allowance
+    and (every i, item in category.items {
+      if dropped[i] { item.mark is :scored(_) and not item.is_protected }
+    })
+    and (total_possible(category.items, dropped) > 0 or not has_scores(category.items))
+}
+
+pub spec fn is_unbeaten(category: Category, earned: Int, possible: Int) -> Bool {
+  every other: List<Bool> {
+    if is_allowed(category, other) {
+      total_earned(category.items, other) * possible
+        <= earned * total_possible(category.items, other)
+    }
+  }
+}
+
+pub spec fn has_scores(items: [Item]) -> Bool {
+  any item in items { item.mark is :scored(_) }
+}
+
+pub spec fn drop_count(dropped: [Bool]) -> Int { dropped.count(is_dropped => is_dropped) }
+
+pub spec fn total_earned(items: [Item], dropped: [Bool]) -> Int {
+  claim result >= 0
+
+  if items.size == 0 or dropped.size != items.size { return 0 }
+  last = items.size - 1
+  total_earned(items[..last], dropped[..last])
+    + if items[last].mark is :scored(points) and not dropped[last] { points.units } else { 0 }
+}
+
+pub spec fn total_possible(items: [Item], dropped: [Bool]) -> Int {
+  claim result >= 0
+
+  if items.size == 0 or dropped.size != items.size { return 0 }
+  last = items.size - 1
+  total_possible(items[..last], dropped[..last])
+    + if items[last].mark is :scored(_) and not dropped[last] {
+      items[last].possible.units
+    } else {
+      0
+    }
+}
+
+// The search's answer failed its check, which means that search.py has a bug.
+pub data WrongDrops {}
+
+pub fn Average.best(category: Category) -> Average {
+  claim if succeeds { result.category == category }
+
+  var scores = List<Score>()
+  for id, item in category.items {
+    :scored(points) = item.mark else continue
+    scores.push(Score {
+      id,
+      earned: points.units,
+      possible: item.possible.units,
+      is_protected: item.is_protected,
+    })
+  }
+
+  var dropped = List.filled(category.items.size, false)
+  for id in Search.best_drops(scores, category.allowance) {
+    if not (0 <= id < dropped.size) { fail WrongDrops {} }
+    dropped[id] = true
+  }
+
+  Average.checked(category, dropped) else fail WrongDrops {}
+}
+
+// Returns none unless these drops are allowed, and as good as any.
+fn Average.checked(category: Category, dropped: [Bool]) -> Average? {
+  require dropped.size == category.items.size
+  claim if result is some(average) { average.category == category }
+
+  items = category.items
+  used = dropped.count(is_dropped => is_dropped)
+  if used > category.allowance { return none }
+
+  (earned, possible) = totals(items, dropped)
+  if possible == 0 and items.any(item => item.mark is :scored(_)) { return none }
+
+  // Every dropped score's surplus has to be at or below the cutoff, and every other that could be
+  // dropped at or above it. While there's a drop to spare, no score may be kept that pulls the
+  // average down, so the cutoff is 0.
+  var cutoff = i128(0)
+  if used == category.allowance {
+    for i, item in items {
+      invariant cutoff <= 0
+
+      if can_drop(item) and not dropped[i] { cutoff = min(cutoff, surplus(item, earned, possible)) }
+    }
+  }
+
+  for i, item in items {
+    invariant is_split_at(items[..i], dropped[..i], earned, possible, cutoff)
+
+    if dropped[i] {
+      if not can_drop(item) or surplus(item, earned, possible) > cutoff { return none }
+    } else if can_drop(item) and surplus(item, earned, possible) < cutoff {
+      return none
+    }
+  }
+
+  proof split_is_best(category, dropped, earned, possible, cutoff)
+  Average { category, dropped, earned, possible }
+}
+
+fn can_drop(item: Item) -> Bool { item.mark is :scored(_) and not item.is_protected }
+
+fn totals(items: [Item], dropped: [Bool]) -> (Size, Size) {
+  require dropped.size == items.size
+  claim result.0 == total_earned(items, dropped) and result.1 == total_possible(items, dropped)
+
+  var earned: Size = 0, possible: Size = 0
+  for i, item in items {
+    invariant earned == total_earned(items[..i], dropped[..i])
+    invariant possible == total_possible(items[..i], dropped[..i])
+
+    if item.mark is :scored(points) and not dropped[i] {
+      earned += points.units
+      possible += item.possible.units
+    }
+  }
+
+  (earned, possible)
+}
+
+// How far a score is above the average `earned / possible`, multiplied by `possible`.
+fn surplus(item: Item, earned: Size, possible: Size) -> i128 {
+  claim result == exact_surplus(item, earned, possible)
+
+  :scored(points) = item.mark else return 0
+  i128(points.units) * possible - i128(earned) * item.possible.units
+}

@@ -1,0 +1,41 @@
+// SPEC.md's rules, worked out in the slowest and most obvious way. This calls none of the program.
+import ./work { Category }
+
+pub data Ratio { top: i128, bottom: i128 }
+
+pub fn Ratio.is_below(self, other: Ratio) -> Bool { @top * other.bottom < other.top * @bottom }
+
+pub fn Ratio.equals(self, other: Ratio) -> Bool { @top * other.bottom == other.top * @bottom }
+
+// Returns the average that these drops leave, or none if they aren't allowed or leave nothing.
+pub fn average_without(category: Category, drops: [Int]) -> Ratio? {
+  if drops.size > category.allowance { return none }
+  var sum = Ratio { top: 0, bottom: 0 }
+  for i, item in category.items {
+    if drops.has(i) {
+      if item.is_protected or item.mark is not :scored(_) { return none }
+    } else if item.mark is :scored(points) {
+      sum.top += points.units
+      sum.bottom += item.possible.units
+    }
+  }
+
+  if sum.bottom == 0 { none } else { sum }
+}
+
+pub fn subsets(size: Size) -> List<List<Int>> {
+  var all: List<List<Int>> = [[]]
+  for i in 0..size { all.append(all.map(subset => subset + [i])) }
+  all
+}
+
+pub fn best_average(category: Category) -> Ratio? {
+  var best: Ratio? = none
+  for drops in subsets(category.items.size) {
+    average = average_without(category, drops) else continue
+    if best is some(so_far) and not so_far.is_below(average) { continue }
+    best = average
+  }
+
+  best
+}

@@ -1,0 +1,35 @@
+// Short ways to write a student's work in a test.
+import ./work { Category, Item, Mark, Points, Possible, Weight }
+
+pub fn item(mark: Mark, possible: Possible) -> Item {
+  Item { name: "", possible, is_protected: false, mark }
+}
+
+pub fn scored(points: Points, possible: Possible) -> Item { item(:scored(points), possible) }
+
+pub fn protected(take item: Item) -> Item { Item { ..item, is_protected: true } }
+
+pub fn category(items: [Item], allowance: Size = 0, weight: Weight = 1) -> Category {
+  Category { name: "", weight, allowance, items }
+}
+
+// For generated tests. The numbers are small, so that ties are common.
+type UpToTwelve = Int where 0 <= it <= 12
+type OneToTen = Int where 1 <= it <= 10
+type UpToThree = Int where 0 <= it <= 3
+type SmallItems = List<SmallItem> where it.size <= 7
+
+// An item with no points is excused.
+pub data SmallItem { points: UpToTwelve?, possible: OneToTen, is_protected: Bool }
+pub data SmallCategory { items: SmallItems, allowance: UpToThree, weight: UpToThree }
+
+pub fn SmallCategory.category(self) -> Category {
+  items = @items.map(small => Item {
+    name: "",
+    possible: Possible(small.possible),
+    is_protected: small.is_protected,
+    mark: if small.points is some(points) { :scored(Points(points)) } else { :excused },
+  })
+
+  category(items, @allowance, Weight(@weight))
+}

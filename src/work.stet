@@ -1,0 +1,16 @@
+// One student's work, by category.
+
+pub type Number = Decimal(2)
+
+// The upper limit is far above any real course's, and keeps the totals within an Int.
+pub type Points = Number where 0 <= it <= 1_000_000
+pub type Possible = Number where 0 < it <= 1_000_000
+pub type Weight = Number where 0 <= it <= 1_000_000
+
+// Only the remaining exam can be pending. A score above the points possible is extra credit.
+pub type Mark = scored(Points) | excused | pending
+
+pub data Item { name: Text, possible: Possible, is_protected: Bool, mark: Mark }
+
+// Up to `allowance` of the items may be dropped.
+pub data Category { name: Text, weight: Weight, allowance: Size, items: List<Item> }
