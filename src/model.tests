@@ -39,3 +39,19 @@ pub fn best_average(category: Category) -> Ratio? {
 
   best
 }
+
+// Returns the exact grade as a percentage.
+pub fn exact_grade(work: [Category]) -> Ratio? {
+  var sum = Ratio { top: 0, bottom: 1 }, weights = 0
+  for category in work {
+    average = best_average(category) else continue
+    sum = Ratio {
+      top: sum.top * average.bottom + average.top * category.weight.units * sum.bottom,
+      bottom: sum.bottom * average.bottom,
+    }
+
+    weights += category.weight.units
+  }
+
+  if weights == 0 { none } else { Ratio { top: 100 * sum.top, bottom: sum.bottom * weights } }
+}

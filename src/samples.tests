@@ -33,3 +33,7 @@ pub fn SmallCategory.category(self) -> Category {
 
   category(items, @allowance, Weight(@weight))
 }
+
+pub type SmallWork = List<SmallCategory> where it.size <= 4
+
+pub fn work_of(small: SmallWork) -> List<Category> { small.map(each => each.category()) }
