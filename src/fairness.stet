@@ -1,0 +1,70 @@
+// What a student can count on, whatever is dropped. A Grade's own claims tie it to the work that it
+// was made from, so these hold for every Grade in the program.
+import ./average { Average, has_scores, is_allowed, total_earned, total_possible }
+import ./grade { Grade, Percent, WeightedSum, is_percent_of, weighted_sum }
+import ./work { Category, Item }
+
+part proofs/fairness
+
+// **Raising a score never lowers a grade.**
+pub proof fn raising_never_lowers(before: Grade, after: Grade) {
+  require is_raised(before.work(), after.work())
+  claim (before.percent is none) == (after.percent is none)
+  claim if before.percent is some(low) and after.percent is some(high) { low <= high }
+
+  prove every i in 0..before.averages.size {
+    is_no_higher(before.averages[i], after.averages[i])
+  } by {
+    average_rises(before.averages[i], after.averages[i])
+  }
+
+  sum_rises(before.averages, after.averages)
+  if before.percent is some(low) and after.percent is some(high) {
+    percent_rises(low, high, weighted_sum(before.averages), weighted_sum(after.averages))
+  }
+}
+
+// **Excused work never counts as zero.** Someone who has at least `floor` percent on each thing
+// that was scored has a grade of at least `floor`, however much else is excused or pending.
+pub proof fn only_scores_count(grade: Grade, floor: Percent) {
+  require every category in grade.work() { are_all_at_least(category.items, floor) }
+  claim if grade.percent is some(percent) { percent >= floor }
+
+  prove every i in 0..grade.averages.size {
+    grade.averages[i].earned * 10_000 >= floor.units * grade.averages[i].possible
+  } by {
+    totals_keep_floor(grade.averages[i].category.items, grade.averages[i].dropped, floor)
+  }
+
+  sum_keeps_floor(grade.averages, floor)
+}
+
+// The same work, with any number of its scores made higher.
+pub spec fn is_raised(before: [Category], after: [Category]) -> Bool {
+  before.size == after.size
+    and every i in 0..before.size { is_category_raised(before[i], after[i]) }
+}
+
+pub spec fn is_category_raised(before: Category, after: Category) -> Bool {
+  before.weight == after.weight
+    and before.allowance == after.allowance
+    and are_items_raised(before.items, after.items)
+}
+
+pub spec fn are_items_raised(before: [Item], after: [Item]) -> Bool {
+  before.size == after.size and every i in 0..before.size {
+    before[i].possible == after[i].possible
+      and before[i].is_protected == after[i].is_protected
+      and if before[i].mark is :scored(low) and after[i].mark is :scored(high) {
+        low <= high
+      } else {
+        before[i].mark == after[i].mark
+      }
+  }
+}
+
+spec fn are_all_at_least(items: [Item], floor: Percent) -> Bool {
+  every item in items {
+    if item.mark is :scored(points) { points.units * 10_000 >= floor.units * item.possible.units }
+  }
+}

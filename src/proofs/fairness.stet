@@ -1,0 +1,120 @@
+// Each rule is carried from the items to their totals, and from there to the weighted sum.
+part of fairness
+
+spec fn is_no_higher(low: Average, high: Average) -> Bool {
+  low.category.weight == high.category.weight
+    and (low.possible == 0) == (high.possible == 0)
+    and low.earned * high.possible <= high.earned * low.possible
+}
+
+proof fn totals_rise(before: [Item], after: [Item], dropped: [Bool]) {
+  require are_items_raised(before, after), dropped.size == before.size
+  claim total_earned(before, dropped) <= total_earned(after, dropped)
+  claim total_possible(before, dropped) == total_possible(after, dropped)
+  decreases before.size
+
+  if before.size > 0 {
+    last = before.size - 1
+    totals_rise(before[..last], after[..last], dropped[..last])
+  }
+}
+
+proof fn no_scores_no_total(items: [Item], dropped: [Bool]) {
+  claim if not has_scores(items) { total_possible(items, dropped) == 0 }
+}
+
+// The old drops are still allowed, and give at least the old average. The new ones are no worse.
+proof fn average_rises(before: Average, after: Average) {
+  require is_category_raised(before.category, after.category)
+  claim is_no_higher(before, after)
+
+  totals_rise(before.category.items, after.category.items, before.dropped)
+  no_scores_no_total(before.category.items, before.dropped)
+  no_scores_no_total(after.category.items, after.dropped)
+  prove has_scores(before.category.items) == has_scores(after.category.items)
+  prove is_allowed(after.category, before.dropped)
+  with_old_drops = total_earned(after.category.items, before.dropped)
+  prove with_old_drops * after.possible <= after.earned * before.possible
+  mul_monotonic(before.earned, with_old_drops, after.possible)
+}
+
+// If a/b <= c/d and e/f <= g/h, then a/b + w * e/f <= c/d + w * g/h.
+proof fn fractions_add(a: Int, b: Int, c: Int, d: Int, e: Int, f: Int, g: Int, h: Int, w: Int) {
+  require b > 0, d > 0, f > 0, h > 0, w >= 0, a * d <= c * b, e * h <= g * f
+  claim (a * f + b * w * e) * (d * h) <= (c * h + d * w * g) * (b * f)
+
+  mul_monotonic(a * d, c * b, f * h)
+  mul_monotonic(e * h, g * f, b * d * w)
+}
+
+proof fn sum_rises(before: [Average], after: [Average]) {
+  require before.size == after.size, every i in 0..before.size { is_no_higher(before[i], after[i]) }
+  claim weighted_sum(before).weight == weighted_sum(after).weight
+  claim weighted_sum(before).top * weighted_sum(after).bottom
+    <= weighted_sum(after).top * weighted_sum(before).bottom
+  decreases before.size
+
+  if before.size > 0 {
+    last = before.size - 1
+    sum_rises(before[..last], after[..last])
+    low = weighted_sum(before[..last])
+    high = weighted_sum(after[..last])
+    prove is_no_higher(before[last], after[last])
+    if before[last].possible > 0 {
+      fractions_add(
+        low.top,
+        low.bottom,
+        high.top,
+        high.bottom,
+        before[last].earned,
+        before[last].possible,
+        after[last].earned,
+        after[last].possible,
+        before[last].category.weight.units,
+      )
+    }
+  }
+}
+
+proof fn percent_rises(low: Percent, high: Percent, before: WeightedSum, after: WeightedSum) {
+  require is_percent_of(low, before), is_percent_of(high, after)
+  require before.weight == after.weight, before.bottom > 0, after.bottom > 0
+  require before.top * after.bottom <= after.top * before.bottom
+  claim low <= high
+
+  scaling_keeps_order(low.units * before.bottom * before.weight, before.top * 10_000, after.bottom)
+  scaling_keeps_order(
+    after.top * 10_000,
+    (high.units + 1) * after.bottom * after.weight,
+    before.bottom,
+  )
+  scaling_keeps_order(low.units, high.units + 1, before.bottom * after.bottom * before.weight)
+}
+
+proof fn totals_keep_floor(items: [Item], dropped: [Bool], floor: Percent) {
+  require are_all_at_least(items, floor), dropped.size == items.size
+  claim total_earned(items, dropped) * 10_000 >= floor.units * total_possible(items, dropped)
+  decreases items.size
+
+  if items.size > 0 {
+    totals_keep_floor(items[..items.size - 1], dropped[..items.size - 1], floor)
+  }
+}
+
+proof fn sum_keeps_floor(averages: [Average], floor: Percent) {
+  require every average in averages { average.earned * 10_000 >= floor.units * average.possible }
+  claim weighted_sum(averages).top * 10_000
+    >= floor.units * weighted_sum(averages).bottom * weighted_sum(averages).weight
+  decreases averages.size
+
+  if averages.last() is some(last) {
+    sum_keeps_floor(averages[..averages.size - 1], floor)
+    rest = weighted_sum(averages[..averages.size - 1])
+    mul_monotonic(floor.units * rest.bottom * rest.weight, rest.top * 10_000, last.possible)
+    mul_monotonic(
+      floor.units * last.possible,
+      last.earned * 10_000,
+      rest.bottom * last.category.weight.units,
+    )
+  }
+}
