@@ -1,0 +1,28 @@
+// The letters that a course gives, and where each begins.
+import ./grade { Percent }
+
+pub type Boundary = Percent where it >= 0
+pub data Letter { name: Text, boundary: Boundary }
+
+// Returns the highest letter that this grade reaches. The letters may be in any order.
+pub fn letter_for(letters: [Letter], percent: Percent) -> Letter? {
+  claim (result is none) == letters.all(letter => percent < letter.boundary)
+  claim if result is some(earned) {
+    letters.has(earned) and earned.boundary <= percent and every letter in letters {
+      letter.boundary <= earned.boundary or letter.boundary > percent
+    }
+  }
+
+  letters.filter(letter => letter.boundary <= percent).max_by(letter => letter.boundary)
+}
+
+// Returns the letters that this grade doesn't reach, nearest first. With no grade, that's all.
+pub fn letters_above(letters: [Letter], percent: Percent?) -> List<Letter> {
+  letters
+    .filter(letter => not reaches(percent, letter.boundary))
+    .sorted_by(letter => letter.boundary)
+}
+
+pub fn reaches(percent: Percent?, boundary: Boundary) -> Bool {
+  percent is some(grade) and grade >= boundary
+}
