@@ -1,0 +1,40 @@
+// Since raising a score never lowers a grade, one try settles all the scores on one side of it.
+part of target
+
+proof fn higher_score_is_raised(work: [Category], exam: Place, low: Points, high: Points) {
+  require has_place(work, exam), low <= high
+  claim fairness.is_raised(with_score(work, exam, low), with_score(work, exam, high))
+}
+
+proof fn one_grade_decides(
+  work: [Category],
+  exam: Place,
+  tried: Points,
+  grade: Grade,
+  boundary: Boundary,
+) {
+  require has_place(work, exam), grade.work() == with_score(work, exam, tried)
+  claim if reaches(grade.percent, boundary) {
+    earns_from(work, exam, tried.units, boundary)
+  } else {
+    misses_up_to(work, exam, tried.units, boundary)
+  }
+
+  prove every score: Points, final: Grade {
+    if score >= tried and final.work() == with_score(work, exam, score) {
+      if reaches(grade.percent, boundary) { reaches(final.percent, boundary) }
+    }
+  } by {
+    higher_score_is_raised(work, exam, tried, score)
+    fairness.raising_never_lowers(grade, final)
+  }
+
+  prove every score: Points, final: Grade {
+    if score <= tried and final.work() == with_score(work, exam, score) {
+      if reaches(final.percent, boundary) { reaches(grade.percent, boundary) }
+    }
+  } by {
+    higher_score_is_raised(work, exam, score, tried)
+    fairness.raising_never_lowers(final, grade)
+  }
+}
