@@ -1,0 +1,60 @@
+const example: [u8] = embed "../example/course.json"
+
+// Returns what's wrong with the example once this change is made to it.
+fn problem_after(from: Str, to: Str) -> Text {
+  _ = Course.read(example.replace(from, to)) catch e { return "{e}" }
+  "nothing"
+}
+
+test "the example is read, with its defaults" {
+  course = Course.read(example)
+  expect course.categories.map(category => category.drops) == [1, 1, 0]
+  expect course.assignments().filter(each => each.protected).map(each => each.name)
+    == ["Lab report"]
+  expect course.assignments().filter(each => course.is_remaining_exam(each)).size == 1
+  expect course.letters[1] == Letter { name: "B", boundary: 80 }
+}
+
+test "a course needn't have a remaining exam" {
+  expect problem_after(`"remaining_exam": "Final",`, "") == "nothing"
+}
+
+test "a misspelled field is refused" {
+  expect problem_after("protected", "protect")
+    == `"categories[0].assignments[3]": line 12: protect isn't allowed here. Did you mean protected?`
+}
+
+test "a number that's out of range, or would be rounded, is refused" {
+  expect problem_after(`"points": 10 `, `"points": 0`)
+    == `"categories[0].assignments[0].points": must be more than 0 and at most 1000000`
+  expect problem_after(`"points": 10 `, `"points": 1000001`)
+    == `"categories[0].assignments[0].points": must be more than 0 and at most 1000000`
+  expect problem_after(`"weight": 30`, `"weight": -1`)
+    == `"categories[0].weight": must be 0 to 1000000`
+  expect problem_after(`"drops": 1`, `"drops": -1`)
+    == `"categories[0].drops": must be at least 0, and not too large`
+  expect problem_after(`"A": 90`, `"A": 89.995`)
+    == `"letters.*, line 34": must have at most 2 digits after the point`
+}
+
+test "names have to be there, and to differ" {
+  expect problem_after("Motion", " ") == `"categories[0].assignments[1].name": can't be blank`
+  expect problem_after("Motion", "QUIZ 1") == `the name "Quiz 1" is used twice`
+  expect problem_after("Quizzes", "Exams") == "the name Exams is used twice"
+  expect problem_after(`"B": 80`, `"A": 80`) == `"letters.*, line 34": appears twice`
+}
+
+test "the remaining exam has to be an assignment" {
+  expect problem_after(`_exam": "Final"`, `_exam": "Finale"`)
+    == "the remaining exam, Finale, isn't one of the assignments"
+}
+
+test "every grade has to have just one letter" {
+  expect problem_after(`"B": 80`, `"B": 90.0`) == "the letters A and B have the same boundary"
+  expect problem_after(`"F": 0`, `"F": 50`)
+    == "one letter has to begin at 0, so that every grade has a letter"
+}
+
+test "something has to count" {
+  expect Course.read(`{"name": "Art", "categories": [], "letters": {"P": 0}}`) fails :no_weight
+}
