@@ -1,0 +1,127 @@
+// The scores, which come from a CSV file with a row for each student. The first column has their
+// names, and each of the others is headed by an assignment's name.
+import csv
+import unicode
+import ./course { Assignment, Course }
+import ./work { Category, Item, Mark, Number, Points }
+
+pub data Student { name: Text, work: List<Category> }
+
+pub data SheetError { line: Size, problem: Problem }
+
+pub type Problem =
+  | malformed(csv.ErrorKind)
+  | no_header
+  | unknown_column(Text)
+  | repeated_column(Text)
+  | missing_column(Text)
+  | no_name
+  | repeated_student(Text)
+  | blank_score(assignment: Text)
+  | bad_score(assignment: Text, cell: Text)
+
+SheetError is Shown {
+  fn text(self) -> LogLine { "line {@line}: {describe(@problem)}" }
+}
+
+fn describe(problem: Problem) -> LogLine {
+  match problem {
+    :malformed(kind) => "{kind.message()}"
+    :no_header => "there are no headings"
+    :unknown_column(name) => "the course has no assignment named {name}"
+    :repeated_column(name) => "there are two columns for {name}"
+    :missing_column(name) => "there's no column for {name}"
+    :no_name => "the student has no name"
+    :repeated_student(name) => "there are two rows for {name}"
+    :blank_score(name) => "the score for {name} is blank, so write a number or excused"
+    :bad_score(name, cell) =>
+      "the score for {name} is {cell}, and not excused or 0 to 1000000 with up to 2 decimal places"
+  }
+}
+
+pub fn read(text: Str, course: Course) -> List<Student> {
+  read_rows(text, course) catch csv.ParseError(e) {
+    fail SheetError { line: e.line, problem: :malformed(e.kind) }
+  }
+}
+
+fn read_rows(text: Str, course: Course) -> List<Student> {
+  var reader = csv.named_reader(text, ','), students = List<Student>(), names = Set<Text>()
+  columns = find_columns(reader.names, course) catch problem {
+    fail SheetError { line: reader.line, problem }
+  }
+
+  while reader.next() {
+    // A spreadsheet saves an empty row as a line of commas.
+    if reader.row.all(cell => cell.is_blank()) { continue }
+    student = read_student(reader.row, columns, course) catch problem {
+      fail SheetError { line: reader.line, problem }
+    }
+
+    if not names.add(unicode.name_key(student.name)) {
+      fail SheetError { line: reader.line, problem: :repeated_student(student.name) }
+    }
+
+    students.push(student)
+  }
+
+  students
+}
+
+// Where an assignment's scores are. Only the remaining exam can be without a position.
+data Column { position: Size?, may_be_pending: Bool }
+
+// Returns each assignment's column, by the name that the course gives it. A column that the course
+// doesn't know is refused, since its scores would otherwise be left out of every grade.
+fn find_columns(headings: [Text], course: Course) -> Map<Text, Column> {
+  if headings.is_empty() { fail Problem.no_header }
+  known = Set.of(course.assignments().map(assignment => unicode.name_key(assignment.name)))
+  var positions = Map<Text, Size>()
+  for position in 1..headings.size {
+    key = unicode.name_key(headings[position])
+    if not known.has(key) { fail Problem.unknown_column(headings[position]) }
+    if positions.has(key) { fail Problem.repeated_column(headings[position]) }
+    positions[key] = position
+  }
+
+  var columns = Map<Text, Column>()
+  for assignment in course.assignments() {
+    position = positions.get(unicode.name_key(assignment.name))
+    may_be_pending = course.is_remaining_exam(assignment)
+    if position is none and not may_be_pending { fail Problem.missing_column(assignment.name) }
+    columns[assignment.name] = Column { position, may_be_pending }
+  }
+
+  columns
+}
+
+fn read_student(row: [Text], columns: Map<Text, Column>, course: Course) -> Student {
+  name = unicode.trim(row[0])
+  if name.is_empty() { fail Problem.no_name }
+
+  work = course.categories.map(rules => Category {
+    name: rules.name,
+    weight: rules.weight,
+    allowance: rules.drops,
+    items: rules.assignments.map(assignment => read_item(row, columns, assignment)),
+  })
+
+  Student { name, work }
+}
+
+fn read_item(row: [Text], columns: Map<Text, Column>, assignment: Assignment) -> Item {
+  name = assignment.name
+  column = columns.get(name) else panic("every assignment has a Column")
+  cell = if column.position is some(position) { unicode.trim(row[position]) } else { "" }
+
+  // A blank could mean a zero, an excuse or an oversight, so don't guess.
+  if cell.is_empty() and not column.may_be_pending { fail Problem.blank_score(name) }
+  mark = read_mark(cell) else fail Problem.bad_score(name, cell)
+  Item { name, possible: assignment.points, is_protected: assignment.protected, mark }
+}
+
+fn read_mark(cell: Str) -> Mark? {
+  if cell.is_empty() { return :pending }
+  if cell.lower_ascii() is "excused" | "ex" { return :excused }
+  :scored(try Points.of(try Number.read(cell)))
+}

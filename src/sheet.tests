@@ -1,0 +1,86 @@
+const rules = `
+  {
+    "name": "Art",
+    "categories": [
+      {"name": "Studio", "weight": 3, "drops": 1, "assignments": [
+        {"name": "Étude", "points": 10}, {"name": "Mural", "points": 50, "protected": true}]},
+      {"name": "Exam", "weight": 1, "assignments": [{"name": "Final", "points": 100}]}],
+    "remaining_exam": "Final",
+    "letters": {"P": 50, "F": 0}
+  }
+  `
+
+const header = "Name,Étude,Mural,Final\n"
+
+fn students(text: Str) -> List<Student> { read(text, Course.read(rules)) }
+
+fn marks(text: Str) -> List<Mark> {
+  students(text)[0].work.flat_map(category => category.items.map(item => item.mark))
+}
+
+fn problem(text: Str) -> Text {
+  _ = students(text) catch e { return "{e}" }
+  "nothing"
+}
+
+test "a row is combined with the course's rules" {
+  [student] = students(header + "\"Lee, Ann\",7.25,55,80\n") else panic("there's one row")
+  expect student.name == "Lee, Ann"
+  expect student.work[0] == Category {
+    name: "Studio",
+    weight: 3,
+    allowance: 1,
+    items: [
+      Item { name: "Étude", possible: 10, is_protected: false, mark: :scored(7.25) },
+      Item { name: "Mural", possible: 50, is_protected: true, mark: :scored(55) },
+    ],
+  }
+}
+
+test "columns are found by name, in any order or case" {
+  expect marks("Who, final ,MURAL,éTUDE\r\nAnn, 3 ,2,1\r\n") == [:scored(1), :scored(2), :scored(3)]
+}
+
+test "excused work isn't read as a zero" {
+  expect marks(header + "Ann,{each("excused", "Excused", "EX")},0,ex")
+    == [:excused, :scored(0), :excused]
+}
+
+test "the remaining exam may be blank, or have no column" {
+  expect marks(header + "Ann,1,2, ")[2] == :pending
+  expect marks("Name,Étude,Mural\nAnn,1,2")[2] == :pending
+}
+
+test "empty rows are skipped" {
+  expect students(header + ",,,\n\nAnn,1,2,3\n,,,\n").size == 1
+  expect students(header).is_empty()
+}
+
+test "any other blank is refused" {
+  expect problem(header + "Ann,1,,3")
+    == "line 2: the score for Mural is blank, so write a number or excused"
+  expect problem(header + " ,1,2,3") == "line 2: the student has no name"
+}
+
+test "a score that's out of range, or would be rounded, is refused" {
+  cell = each("-1", "1000000.01", "7.125", "99999999999999999999", "80%", "B+", "1/2")
+  expect students(header + "Ann,1,{cell},3") fails SheetError {
+    line: 2,
+    problem: :bad_score("Mural", _),
+  }
+}
+
+test "the columns have to be the course's assignments" {
+  expect problem("") == "line 1: there are no headings"
+  expect problem("Name,Étude,Mural,Finale\n") == "line 1: the course has no assignment named Finale"
+  expect problem("Name,Étude,Mural,mural\n") == "line 1: there are two columns for mural"
+  expect problem("Name,Étude,Final\n") == "line 1: there's no column for Mural"
+}
+
+test "a student has just one row, with a cell for each column" {
+  expect problem(header + "Ann,1,2,3\nBo,1,2,3\nANN,1,2,3") == "line 4: there are two rows for ANN"
+  expect students(header + "Ann,1,2") fails SheetError {
+    line: 2,
+    problem: :malformed(:wrong_cell_count),
+  }
+}
