@@ -14,7 +14,11 @@ part proofs/target
 pub data Place { category: Size, item: Size }
 
 pub fn find_pending(work: [Category]) -> Place? {
-  claim if result is some(place) { has_place(work, place) }
+  claim if result is some(place) {
+    has_place(work, place) and work[place.category].items[place.item].mark is :pending
+  }
+
+  claim (result is none) == work.all(category => category.items.all(item => item.mark != :pending))
 
   for at, category in work {
     item = category.items.find_where(item => item.mark is :pending) else continue
@@ -28,17 +32,7 @@ pub fn find_pending(work: [Category]) -> Place? {
 // none if full marks aren't enough.
 pub fn score_needed(so_far: Grade, exam: Place, boundary: Boundary) -> Points? {
   proved require has_place(so_far.work(), exam)
-
-  // **A target earns the letter, and one point less doesn't.**
-  claim if succeeds and result is some(target) {
-    target <= full_marks(so_far.work(), exam)
-      and earns_from(so_far.work(), exam, target.units, boundary)
-      and misses_up_to(so_far.work(), exam, target.units - 100, boundary)
-  }
-
-  claim if succeeds and result is none {
-    misses_up_to(so_far.work(), exam, full_marks(so_far.work(), exam).units, boundary)
-  }
+  claim if succeeds { is_right(result, so_far.work(), exam, boundary) }
 
   var enough: Points = so_far.averages[exam.category].category.items[exam.item].possible
   if not is_enough(so_far, exam, enough, boundary) { return none }
@@ -77,6 +71,15 @@ fn is_enough(so_far: Grade, exam: Place, score: Points, boundary: Boundary) -> B
   prove grade.work() == with_score(so_far.work(), exam, score)
   proof one_grade_decides(so_far.work(), exam, score, grade, boundary)
   reaches(grade.percent, boundary)
+}
+
+// **A target earns the letter, and one point less doesn't.** With none, full marks don't.
+pub spec fn is_right(target: Points?, work: [Category], exam: Place, boundary: Boundary) -> Bool {
+  most = full_marks(work, exam)
+  score = target else return misses_up_to(work, exam, most.units, boundary)
+  score <= most
+    and earns_from(work, exam, score.units, boundary)
+    and misses_up_to(work, exam, score.units - 100, boundary)
 }
 
 // With a score of at least this many hundredths of a point, the final grade reaches the boundary.

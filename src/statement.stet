@@ -1,0 +1,47 @@
+// What a student is told: the grade, its letter, and what each higher letter would take.
+import ./grade { Grade }
+import ./letters { Letter, letter_for, letters_above }
+import ./sheet { Student }
+import ./target { Place }
+import ./work { Points }
+
+pub data Statement { student: Text, grade: Grade, letter: Letter?, outlook: Outlook? }
+
+// This is only there while the exam is still to be taken.
+pub data Outlook { exam: Place, goals: List<Goal> }
+
+// With no score, even full marks wouldn't earn the letter.
+pub data Goal { letter: Letter, score: Points? }
+
+pub fn Statement.of(student: Student, letters: [Letter]) -> Statement {
+  claim if succeeds { result.grade.work() == student.work }
+  claim if succeeds and result.grade.percent is some(percent) {
+    result.letter == letter_for(letters, percent)
+  }
+
+  // Each score is beside the letter that it's right for.
+  claim if succeeds and result.outlook is some(outlook) {
+    outlook.goals.map(goal => goal.letter) == letters_above(letters, result.grade.percent)
+      and every goal in outlook.goals {
+        target.is_right(goal.score, student.work, outlook.exam, goal.letter.boundary)
+      }
+  }
+
+  grade = Grade.of(student.work)
+  letter = if grade.percent is some(percent) { letter_for(letters, percent) } else { none }
+  exam = target.find_pending(student.work)
+    else return Statement { student: student.name, grade, letter, outlook: none }
+
+  higher = letters_above(letters, grade.percent)
+  var goals = List<Goal>()
+  for at, aim in higher {
+    invariant goals.map(goal => goal.letter) == higher[..at]
+    invariant every goal in goals {
+      target.is_right(goal.score, student.work, exam, goal.letter.boundary)
+    }
+
+    goals.push(Goal { letter: aim, score: target.score_needed(grade, exam, aim.boundary) })
+  }
+
+  Statement { student: student.name, grade, letter, outlook: Outlook { exam, goals } }
+}

@@ -1,0 +1,34 @@
+import ./samples { category, item }
+import ./work { Mark }
+
+const scale: List<Letter> = [
+  Letter { name: "A", boundary: 90 },
+  Letter { name: "B", boundary: 80 },
+  Letter { name: "F", boundary: 0 },
+]
+
+fn statement(homework: Mark, exam: Mark) -> Statement {
+  work = [category([item(homework, 100)]), category([item(exam, 100)])]
+  Statement.of(Student { name: "Ann", work }, scale)
+}
+
+fn Statement.goals(self) -> List<(Text, Points?)> {
+  outlook = @outlook else panic("the exam is pending")
+  outlook.goals.map(goal => (goal.letter.name, goal.score))
+}
+
+test "each higher letter has a goal" {
+  ann = statement(:scored(70), :pending)
+  expect ann.letter == scale[2] and ann.goals() == [("B", 90), ("A", none)]
+  expect statement(:scored(90), :pending).goals() == []
+}
+
+test "with no grade yet, every letter has one" {
+  ann = statement(:excused, :pending)
+  expect ann.letter is none and ann.goals() == [("F", 0), ("B", 80), ("A", 90)]
+}
+
+test "once the exam is taken or excused, there's nothing to aim for" {
+  ann = statement(:scored(85), each(Mark.scored(80), Mark.excused))
+  expect ann.letter == scale[1] and ann.outlook is none
+}
