@@ -1,0 +1,75 @@
+// Writes a statement as plain text.
+import big { Integer }
+import printf
+import unicode
+import ./average { Average }
+import ./grade { percent_of }
+import ./statement { Outlook, Statement }
+import ./work { Item, Number }
+
+pub fn render(statement: Statement, course_name: Str) -> Text {
+  var lines: List<Text> = ["{statement.student}, {course_name}", grade_line(statement)]
+  for average in statement.grade.averages { lines.append(category_lines(average)) }
+  if statement.outlook is some(outlook) { lines.append(outlook_lines(outlook, statement)) }
+
+  // Names come from the files, and mustn't start a line of their own or control the terminal.
+  lines.map(line => printf.replace_control_chars(line) + "\n").join("")
+}
+
+fn grade_line(statement: Statement) -> Text {
+  label = if statement.outlook is none { "Grade" } else { "Grade so far" }
+  percent = statement.grade.percent else return "{label}: none, as no work counts"
+  letter = statement.letter else panic("a course has a letter that begins at 0")
+  "{label}: {percent}% ({letter.name})"
+}
+
+fn category_lines(average: Average) -> List<Text> {
+  category = average.category
+  heading = "{category.name} (weight {short(category.weight)}): {summary(average)}"
+  rows = List.filled_by(category.items.size, i => item_row(category.items[i], average.dropped[i]))
+  [Text(""), heading] + indented_table(rows, [:left, :right])
+}
+
+fn summary(average: Average) -> Text {
+  if average.possible == 0 { return "no scores, so it's left out" }
+  percent = percent_of(Integer.from_int(average.earned), Integer.from_int(average.possible))
+  "{short(Number.units(average.earned))} of {short(Number.units(average.possible))}, {percent}%"
+}
+
+fn item_row(item: Item, is_dropped: Bool) -> List<Text> {
+  var notes = List<Text>()
+  if is_dropped { notes.push("dropped") }
+  if item.is_protected { notes.push("protected") }
+  if item.mark is :scored(points) and points > item.possible { notes.push("extra credit") }
+
+  mark: Text = match item.mark {
+    :scored(points) => "{short(points)} of {short(item.possible)}"
+    :excused => "excused"
+    :pending => "to come"
+  }
+
+  [item.name, mark, notes.join(", ")]
+}
+
+fn outlook_lines(outlook: Outlook, statement: Statement) -> List<Text> {
+  if outlook.goals.is_empty() { return ["", "There's no higher letter."] }
+  exam = statement.grade.averages[outlook.exam.category].category.items[outlook.exam.item]
+  rows = outlook.goals.map(goal => {
+    needed: Text = if goal.score is some(score) {
+      "{short(score)} of {short(exam.possible)}"
+    } else {
+      "out of reach"
+    }
+
+    row: List<Text> = [goal.letter.name, needed]
+    row
+  })
+
+  [Text(""), "Score needed on {exam.name}:"] + indented_table(rows, [:left, :right])
+}
+
+fn indented_table(rows: [List<Text>], alignments: [unicode.Align]) -> List<Text> {
+  unicode.format_table(rows, alignments).lines().map(line => "  {line.trim_end()}")
+}
+
+fn short(number: Number) -> Text { number.text().without_trailing_zeros() }
