@@ -1,8 +1,9 @@
-// gradebook COURSE SCORES
+// gradebook [--student NAME] COURSE SCORES
 //
 // Prints a statement for each student.
 import cli
 import io
+import unicode
 import ./average { WrongDrops }
 import ./course { Course }
 import ./report
@@ -13,9 +14,12 @@ import ./statement { Statement }
 data Options {
   course: cli.File,  // the categories, weights, drops and letters, as JSON
   scores: cli.File,  // a row for each student, as CSV
+  student: Text?,    // print only this student's statement
 }
 
-Options is cli.Cli { course as "COURSE", scores as "SCORES" }
+Options is cli.Cli {
+  course as "COURSE", scores as "SCORES", student as "--student NAME"
+}
 
 table Fault   | exit_code: u8 {
   bad_input   | 1
@@ -28,6 +32,16 @@ data Failure { fault: Fault, message: LogLine }
 
 fn read_file(file: cli.File) -> Text {
   io.read_text(file.path()) catch e { fail Failure { fault: :unreadable, message: "{e}" } }
+}
+
+fn chosen(take students: List<Student>, wanted: Text?) -> List<Student> {
+  name = wanted else return students
+  students.retain(student => unicode.name_key(student.name) == unicode.name_key(name))
+  if students.is_empty() {
+    fail Failure { fault: :bad_input, message: "there's no student named {name}" }
+  }
+
+  students
 }
 
 fn statement_text(student: Student, course: Course) -> Text {
@@ -53,7 +67,7 @@ fn run(options: Options) {
   }
 
   // Nothing is printed until every statement is ready, so a failure can't leave a partial class.
-  statements = students.map(student => statement_text(student, course))
+  statements = chosen(students, options.student).map(student => statement_text(student, course))
   io.write_stdout(statements.join("\n{"-".repeat(60)}\n\n")) catch e {
     fail Failure { fault: :output_lost, message: "the output is incomplete: {e}" }
   }

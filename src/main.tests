@@ -24,6 +24,16 @@ test "the example's statements" with scenarios {
   })
 }
 
+test "one student's statement shows nobody else's" with scenarios {
+  with_example(() => {
+    ben = example_statements.split_text("\n{"-".repeat(60)}\n\n").list()[1]
+    expect run_command("--student 'ben ruiz' course.json scores.csv")
+      == CommandResult { stdout: ben }
+    expect run_command("--student Ben course.json scores.csv")
+      == CommandResult { exit_code: 1, stderr: "gradebook: there's no student named Ben\n" }
+  })
+}
+
 test "a student with the top letter, and one with no grade" with scenarios {
   with_example(() => {
     expect run_with_row("Ann,10,100,100,50,20,20,100,").stdout
