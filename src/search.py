@@ -18,8 +18,11 @@ def average(scores: list[Score]) -> Fraction:
 
 def most_harmful(scores: list[Score], allowance: int, candidate: Fraction) -> set[int]:
     """Returns the ids of the scores that fall furthest short. A tie goes to the lower id."""
+    # Each surplus is multiplied by the denominator. That keeps its order and its sign, and whole
+    # numbers sort much faster than Fractions.
+    numerator, denominator = candidate.as_integer_ratio()
     surpluses = sorted(
-        (score.earned - candidate * score.possible, score.id)
+        (score.earned * denominator - numerator * score.possible, score.id)
         for score in scores
         if not score.is_protected
     )
