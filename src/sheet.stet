@@ -12,6 +12,7 @@ pub data SheetError { line: Size, problem: Problem }
 pub type Problem =
   | malformed(csv.ErrorKind)
   | no_header
+  | blank_heading(column: Int)
   | unknown_column(Text)
   | repeated_column(Text)
   | missing_column(Text)
@@ -28,6 +29,7 @@ fn describe(problem: Problem) -> LogLine {
   match problem {
     :malformed(kind) => "{kind.message()}"
     :no_header => "there are no headings"
+    :blank_heading(column) => "column {column} has no heading"
     :unknown_column(name) => "the course has no assignment named {name}"
     :repeated_column(name) => "there are two columns for {name}"
     :missing_column(name) => "there's no column for {name}"
@@ -79,6 +81,7 @@ fn find_columns(headings: [Text], course: Course) -> Map<Text, Column> {
   var positions = Map<Text, Size>()
   for position in 1..headings.size {
     key = unicode.name_key(headings[position])
+    if key.is_empty() { fail Problem.blank_heading(position + 1) }
     if not known.has(key) { fail Problem.unknown_column(headings[position]) }
     if positions.has(key) { fail Problem.repeated_column(headings[position]) }
     positions[key] = position
