@@ -18,6 +18,11 @@ pub fn letter_for(letters: [Letter], percent: Percent) -> Letter? {
 
 // Returns the letters that this grade doesn't reach, nearest first. With no grade, that's all.
 pub fn letters_above(letters: [Letter], percent: Percent?) -> List<Letter> {
+  claim every letter: Letter {
+    result.has(letter)
+      == (letters.has(letter) and if percent is some(grade) { grade < letter.boundary })
+  }
+
   letters
     .filter(letter => not reaches(percent, letter.boundary))
     .sorted_by(letter => letter.boundary)

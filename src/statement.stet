@@ -19,6 +19,9 @@ pub fn Statement.of(student: Student, letters: [Letter]) -> Statement {
     result.letter == letter_for(letters, percent)
   }
 
+  // There's an outlook whenever an exam is pending, and it's about that exam.
+  claim if succeeds { result.outlook?.exam == target.find_pending(student.work) }
+
   // Each score is beside the letter that it's right for.
   claim if succeeds and result.outlook is some(outlook) {
     outlook.goals.map(goal => goal.letter) == letters_above(letters, result.grade.percent)
