@@ -112,8 +112,6 @@ fn Average.checked(category: Category, dropped: [Bool]) -> Average? {
   var cutoff = i128(0)
   if used == category.allowance {
     for i, item in items {
-      invariant cutoff <= 0
-
       if can_drop(item) and not dropped[i] { cutoff = min(cutoff, surplus(item, earned, possible)) }
     }
   }
@@ -140,9 +138,6 @@ fn totals(items: [Item], dropped: [Bool]) -> (Size, Size) {
 
   var earned: Size = 0, possible: Size = 0
   for i, item in items {
-    invariant earned == total_earned(items[..i], dropped[..i])
-    invariant possible == total_possible(items[..i], dropped[..i])
-
     if item.mark is :scored(points) and not dropped[i] {
       earned += points.units
       possible += item.possible.units

@@ -40,11 +40,7 @@ pub fn Grade.of(work: [Category]) -> Grade {
   claim if succeeds { result.work() == work }
 
   var averages = List<Average>()
-  for i, category in work {
-    invariant averages.size == i and every j in 0..i { averages[j].category == work[j] }
-
-    averages.push(Average.best(category))
-  }
+  for category in work { averages.push(Average.best(category)) }
 
   Grade.from_averages(averages)
 }

@@ -37,12 +37,7 @@ pub fn Statement.of(student: Student, letters: [Letter]) -> Statement {
 
   higher = letters_above(letters, grade.percent)
   var goals = List<Goal>()
-  for at, aim in higher {
-    invariant goals.map(goal => goal.letter) == higher[..at]
-    invariant every goal in goals {
-      target.is_right(goal.score, student.work, exam, goal.letter.boundary)
-    }
-
+  for aim in higher {
     goals.push(Goal { letter: aim, score: target.score_needed(grade, exam, aim.boundary) })
   }
 

@@ -37,11 +37,12 @@ pub fn score_needed(so_far: Grade, exam: Place, boundary: Boundary) -> Points? {
   var enough: Points = so_far.averages[exam.category].category.items[exam.item].possible
   if not is_enough(so_far, exam, enough, boundary) { return none }
 
-  // Every whole number below `untried` is too little.
   var untried = 0
   while untried * 100 < enough.units {
-    invariant untried >= 0 and enough <= full_marks(so_far.work(), exam)
+    // `enough` always earns the letter.
     invariant earns_from(so_far.work(), exam, enough.units, boundary)
+
+    // Every whole number below `untried` is too little.
     invariant misses_up_to(so_far.work(), exam, (untried - 1) * 100, boundary)
     decreases enough.units - untried * 100
 
@@ -68,7 +69,6 @@ fn is_enough(so_far: Grade, exam: Place, score: Points, boundary: Boundary) -> B
   averages[exam.category] = Average.best(category)
   grade = Grade.from_averages(averages)
 
-  prove grade.work() == with_score(so_far.work(), exam, score)
   proof one_grade_decides(so_far.work(), exam, score, grade, boundary)
   reaches(grade.percent, boundary)
 }

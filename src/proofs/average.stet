@@ -67,8 +67,8 @@ proof fn split_has_most_merit(
   if items.size > 0 {
     last = items.size - 1
     split_has_most_merit(items[..last], dropped[..last], other[..last], earned, possible, cutoff)
-    merit_step(items, dropped, earned, possible, cutoff)
-    merit_step(items, other, earned, possible, cutoff)
+    merit_step(items, dropped, earned, possible, cutoff)  // The last item adds the larger here,
+    merit_step(items, other, earned, possible, cutoff)    // and either of the two here.
   }
 }
 

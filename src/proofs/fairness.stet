@@ -19,32 +19,19 @@ proof fn totals_rise(before: [Item], after: [Item], dropped: [Bool]) {
   }
 }
 
-proof fn no_scores_no_total(items: [Item], dropped: [Bool]) {
-  claim if not has_scores(items) { total_possible(items, dropped) == 0 }
-}
-
 // The old drops are still allowed, and give at least the old average. The new ones are no worse.
 proof fn average_rises(before: Average, after: Average) {
   require is_category_raised(before.category, after.category)
   claim is_no_higher(before, after)
 
   totals_rise(before.category.items, after.category.items, before.dropped)
-  no_scores_no_total(before.category.items, before.dropped)
-  no_scores_no_total(after.category.items, after.dropped)
-  prove has_scores(before.category.items) == has_scores(after.category.items)
   prove is_allowed(after.category, before.dropped)
-  with_old_drops = total_earned(after.category.items, before.dropped)
-  prove with_old_drops * after.possible <= after.earned * before.possible
-  mul_monotonic(before.earned, with_old_drops, after.possible)
 }
 
 // If a/b <= c/d and e/f <= g/h, then a/b + w * e/f <= c/d + w * g/h.
 proof fn fractions_add(a: Int, b: Int, c: Int, d: Int, e: Int, f: Int, g: Int, h: Int, w: Int) {
   require b > 0, d > 0, f > 0, h > 0, w >= 0, a * d <= c * b, e * h <= g * f
   claim (a * f + b * w * e) * (d * h) <= (c * h + d * w * g) * (b * f)
-
-  mul_monotonic(a * d, c * b, f * h)
-  mul_monotonic(e * h, g * f, b * d * w)
 }
 
 proof fn sum_rises(before: [Average], after: [Average]) {
@@ -59,7 +46,6 @@ proof fn sum_rises(before: [Average], after: [Average]) {
     sum_rises(before[..last], after[..last])
     low = weighted_sum(before[..last])
     high = weighted_sum(after[..last])
-    prove is_no_higher(before[last], after[last])
     if before[last].possible > 0 {
       fractions_add(
         low.top,
@@ -82,13 +68,11 @@ proof fn percent_rises(low: Percent, high: Percent, before: WeightedSum, after: 
   require before.top * after.bottom <= after.top * before.bottom
   claim low <= high
 
-  scaling_keeps_order(low.units * before.bottom * before.weight, before.top * 10_000, after.bottom)
   scaling_keeps_order(
     after.top * 10_000,
     (high.units + 1) * after.bottom * after.weight,
     before.bottom,
   )
-  scaling_keeps_order(low.units, high.units + 1, before.bottom * after.bottom * before.weight)
 }
 
 proof fn totals_keep_floor(items: [Item], dropped: [Bool], floor: Percent) {

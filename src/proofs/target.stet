@@ -1,11 +1,6 @@
 // Since raising a score never lowers a grade, one try settles all the scores on one side of it.
 part of target
 
-proof fn higher_score_is_raised(work: [Category], exam: Place, low: Points, high: Points) {
-  require has_place(work, exam), low <= high
-  claim fairness.is_raised(with_score(work, exam, low), with_score(work, exam, high))
-}
-
 proof fn one_grade_decides(
   work: [Category],
   exam: Place,
@@ -25,7 +20,6 @@ proof fn one_grade_decides(
       if reaches(grade.percent, boundary) { reaches(final.percent, boundary) }
     }
   } by {
-    higher_score_is_raised(work, exam, tried, score)
     fairness.raising_never_lowers(grade, final)
   }
 
@@ -34,7 +28,6 @@ proof fn one_grade_decides(
       if reaches(final.percent, boundary) { reaches(grade.percent, boundary) }
     }
   } by {
-    higher_score_is_raised(work, exam, score, tried)
     fairness.raising_never_lowers(final, grade)
   }
 }
