@@ -20,3 +20,17 @@ SPEC.md is silent on these. Each has the answer that the program gives today.
 4. Work that I was excused from never counts as zero.
 5. My letter is the highest one whose boundary my exact grade reaches.
 6. If I get the exam score that my statement names, I get that letter. With one point less, I don't.
+
+## Other rules that a user would notice
+- A score is dropped only if it's below the average that's left. Of two that fall equally short, the
+  one that the course lists first goes.
+- The remaining exam can be dropped like any other score, unless it's protected.
+- A student whose exam is scored or excused gets a final grade, and no targets.
+- A student with no scores in any weighted category has no grade. While the exam is to come, every
+  letter then counts as higher.
+- An assignment is worth more than 0 points. A category may have a weight of 0, but not all may.
+- Names are matched without regard to case or the spaces around them. Two students, assignments or
+  categories with the same name are refused, as are two letters with the same boundary.
+- An unknown field in the course, or an unknown column in the scores, is refused.
+- The first mistake in either file stops the run, and no statement is printed.
+- Statements come in the order of the rows, and empty rows are skipped.
