@@ -42,6 +42,8 @@ pub fn score_needed(so_far: Grade, exam: Place, boundary: Boundary) -> Points? {
     // `enough` always earns the letter.
     invariant earns_from(so_far.work(), exam, enough.units, boundary)
 
+    invariant enough.units % 100 == 0 or enough == full_marks(so_far.work(), exam)
+
     // Every whole number below `untried` is too little.
     invariant misses_up_to(so_far.work(), exam, (untried - 1) * 100, boundary)
     decreases enough.units - untried * 100
@@ -73,13 +75,17 @@ fn is_enough(so_far: Grade, exam: Place, score: Points, boundary: Boundary) -> B
   reaches(grade.percent, boundary)
 }
 
-// **A target earns the letter, and one point less doesn't.** With none, full marks don't.
+// **A target earns the letter, and one point less doesn't.** It's a whole number or full marks, and
+// no whole number below it is enough. With no target, full marks aren't enough.
 pub spec fn is_right(target: Points?, work: [Category], exam: Place, boundary: Boundary) -> Bool {
   most = full_marks(work, exam)
   score = target else return misses_up_to(work, exam, most.units, boundary)
+  whole_number_below = (score.units.ceil_div(100) - 1) * 100
   score <= most
+    and (score.units % 100 == 0 or score == most)
     and earns_from(work, exam, score.units, boundary)
     and misses_up_to(work, exam, score.units - 100, boundary)
+    and misses_up_to(work, exam, whole_number_below, boundary)
 }
 
 // With a score of at least this many hundredths of a point, the final grade reaches the boundary.

@@ -42,24 +42,28 @@ test "the largest exam is searched quickly" {
 }
 
 type ExamPoints = Int where 1 <= it <= 20
+type QuarterPoints = Int where 0 <= it <= 3
 type WholePercent = Int where 0 <= it <= 100
 
 test "the target is the first score that works in the model" (
   others: SmallWork,
   with_exam: SmallCategory,
   points: ExamPoints,
+  less: QuarterPoints,
   is_protected: Bool,
   boundary: WholePercent,
 ) {
+  most = Possible.units(points * 100 - less * 25)
   var work = [with_exam.category()] + work_of(others)
-  work[0].items.insert(0, Item { ..item(:pending, Possible(points)), is_protected })
+  work[0].items.insert(0, Item { ..item(:pending, most), is_protected })
   target = needed(work, Boundary(boundary))
 
-  for score in 0..=points {
-    work[0].items[0].mark = :scored(Points(score))
+  for whole in 0..=points {
+    score: Points = if whole == points { most } else { Points(whole) }
+    work[0].items[0].mark = :scored(score)
     if model.exact_grade(work) is some(grade)
         and not grade.is_below(Ratio { top: boundary, bottom: 1 }) {
-      expect target == Points(score)
+      expect target == score
       return
     }
   }
