@@ -21,6 +21,10 @@ pub type Average {
   // **Best drops.** No other choice that's allowed gives a higher average.
   claim is_unbeaten(@category, @earned, @possible)
 
+  // Several choices may be best, and these two rules say which one the statement shows.
+  claim drops_are_below_average(@category.items, @dropped, @earned, @possible)
+  claim ties_go_to_first(@category.items, @dropped, @earned, @possible)
+
 // **Protected work stays,** the allowance is kept to, and the last score is never dropped.
 pub spec fn is_allowed(category: Category, dropped: [Bool]) -> Bool {
   dropped.size == category.items.size
@@ -38,6 +42,34 @@ pub spec fn is_unbeaten(category: Category, earned: Int, possible: Int) -> Bool 
         <= earned * total_possible(category.items, other)
     }
   }
+}
+
+// A score is dropped only if it's below the average that's left.
+spec fn drops_are_below_average(
+  items: [Item],
+  dropped: [Bool],
+  earned: Int,
+  possible: Int,
+) -> Bool {
+  dropped.size == items.size and every i, item in items {
+    if dropped[i] { exact_surplus(item, earned, possible) < 0 }
+  }
+}
+
+// Of two scores that fall equally short, the later one is never dropped in place of the earlier.
+spec fn ties_go_to_first(items: [Item], dropped: [Bool], earned: Int, possible: Int) -> Bool {
+  dropped.size == items.size and every later in 0..items.size, earlier in 0..later {
+    if dropped[later] and not dropped[earlier] and not items[earlier].is_protected {
+      exact_surplus(items[earlier], earned, possible)
+        != exact_surplus(items[later], earned, possible)
+    }
+  }
+}
+
+// How many points a score is above the average, multiplied by `possible`.
+spec fn exact_surplus(item: Item, earned: Int, possible: Int) -> Int {
+  :scored(points) = item.mark else return 0
+  points.units * possible - earned * item.possible.units
 }
 
 pub spec fn has_scores(items: [Item]) -> Bool {
@@ -94,7 +126,7 @@ pub fn Average.best(category: Category) -> Average {
   Average.checked(category, dropped) else fail WrongDrops {}
 }
 
-// Returns none unless these drops are allowed, and as good as any.
+// Returns none unless these drops are allowed, as good as any, and the right ones in a tie.
 fn Average.checked(category: Category, dropped: [Bool]) -> Average? {
   require dropped.size == category.items.size
   claim if result is some(average) { average.category == category }
@@ -116,13 +148,23 @@ fn Average.checked(category: Category, dropped: [Bool]) -> Average? {
     }
   }
 
+  // Once a score at the cutoff has been kept, no later one there may be dropped.
+  var is_tie_kept = false
   for i, item in items {
     invariant is_split_at(items[..i], dropped[..i], earned, possible, cutoff)
+    invariant drops_are_below_average(items[..i], dropped[..i], earned, possible)
+    invariant ties_go_to_first(items[..i], dropped[..i], earned, possible)
+    invariant is_tie_kept or every j in 0..i {
+      dropped[j] or not can_drop(items[j]) or exact_surplus(items[j], earned, possible) > cutoff
+    }
 
+    own = surplus(item, earned, possible)
     if dropped[i] {
-      if not can_drop(item) or surplus(item, earned, possible) > cutoff { return none }
-    } else if can_drop(item) and surplus(item, earned, possible) < cutoff {
-      return none
+      if not can_drop(item) or own >= 0 or own > cutoff { return none }
+      if own == cutoff and is_tie_kept { return none }
+    } else if can_drop(item) {
+      if own < cutoff { return none }
+      if own == cutoff { is_tie_kept = true }
     }
   }
 

@@ -19,15 +19,40 @@ test "the average is the best of all the choices" (small: SmallCategory) {
   }
 }
 
-// The check is proved to refuse wrong answers. This also shows that it accepts all the right ones.
-test "the check accepts just the best choices" (small: SmallCategory) {
-  work = small.category()
-  best = model.best_average(work) else return
+// The check is proved to refuse wrong answers. This also shows that there's just one right answer,
+// that Python finds it, and that the check accepts it.
+fn expect_only_the_right_drops(work: Category) {
+  choices = model.right_choices(work)
+  expect choices.size == 1
   for drops in model.subsets(work.items.size) {
-    is_best = model.average_without(work, drops) is some(average) and average.equals(best)
     dropped = List.filled_by(work.items.size, i => drops.has(i))
-    expect (Average.checked(work, dropped) is not none) == is_best
+    expect (Average.checked(work, dropped) is not none) == (drops == choices[0])
   }
+
+  expect Average.best(work).dropped == List.filled_by(work.items.size, i => choices[0].has(i))
+}
+
+test "the check accepts just the right choice" (small: SmallCategory) {
+  expect_only_the_right_drops(small.category())
+}
+
+// Against an average of 50%, 0 of 2 and 1 of 4 are each a point short, and 1 of 2 is level.
+test "every way for four scores to tie" {
+  kinds = [scored(0, 2), scored(1, 4), scored(1, 2), scored(2, 2), protected(scored(0, 2))]
+  allowance = each(1..=3)
+  for n in 0..kinds.size.pow(4) {
+    items = List.filled_by(4, i => kinds[n / kinds.size.pow(i) % kinds.size])
+    expect_only_the_right_drops(category(items, allowance))
+  }
+}
+
+test "an answer that gives the best average is still refused if it breaks a tie wrongly" {
+  Search.best_drops.answer_next([2])
+  expect Average.best(
+    category([scored(9, 10), scored(5, 10), scored(5, 10)], allowance: 1)
+  ) fails WrongDrops {}
+  Search.best_drops.answer_next([0])
+  expect Average.best(category([scored(8, 10), scored(16, 20)], allowance: 1)) fails WrongDrops {}
 }
 
 test "a wrong answer from Python is refused" {

@@ -40,6 +40,27 @@ pub fn best_average(category: Category) -> Ratio? {
   best
 }
 
+// Returns each best choice that also keeps to NOTES.md: only a score below the average is dropped,
+// and of two that fall equally short, the first.
+pub fn right_choices(category: Category) -> List<List<Int>> {
+  best = best_average(category) else return [[]]
+  shortfalls = category.items.map(item => {
+    if item.mark is :scored(points) and not item.is_protected {
+      best.top * item.possible.units - best.bottom * points.units
+    } else {
+      i128(0)
+    }
+  })
+
+  subsets(category.items.size).filter(drops => {
+    average_without(category, drops) is some(average) and average.equals(best) and drops.all(i => {
+      shortfalls[i] > 0
+        and shortfalls[..i].count(earlier => earlier == shortfalls[i])
+          == drops.count(j => j < i and shortfalls[j] == shortfalls[i])
+    })
+  })
+}
+
 // Returns the exact grade as a percentage.
 pub fn exact_grade(work: [Category]) -> Ratio? {
   var sum = Ratio { top: 0, bottom: 1 }, weights = 0

@@ -1,11 +1,6 @@
 // Why the check in `Average.checked` lets only the best drops through.
 part of average
 
-spec fn exact_surplus(item: Item, earned: Int, possible: Int) -> Int {
-  :scored(points) = item.mark else return 0
-  points.units * possible - earned * item.possible.units
-}
-
 // The dropped items are at or below the cutoff, and the others that could be are at or above it.
 spec fn is_split_at(
   items: [Item],
