@@ -1,10 +1,10 @@
 // What a student can count on, whatever is dropped. A Grade's own claims tie it to the work that it
 // was made from, so these hold for every Grade in the program.
-import ./average { Average, has_scores, is_allowed, total_earned, total_possible }
+import ./average { Average, drop_count, has_scores, is_allowed, total_earned, total_possible }
 import ./grade { Grade, Percent, WeightedSum, is_percent_of, weighted_sum }
 import ./work { Category, Item }
 
-part proofs/fairness
+part proofs/fairness, proofs/excused
 
 // **Raising a score never lowers a grade.**
 pub proof fn raising_never_lowers(before: Grade, after: Grade) {
@@ -18,14 +18,21 @@ pub proof fn raising_never_lowers(before: Grade, after: Grade) {
     average_rises(before.averages[i], after.averages[i])
   }
 
-  sum_rises(before.averages, after.averages)
-  if before.percent is some(low) and after.percent is some(high) {
-    percent_rises(low, high, weighted_sum(before.averages), weighted_sum(after.averages))
-  }
+  grade_rises(before, after)
 }
 
-// **Excused work never counts as zero.** Someone who has at least `floor` percent on each thing
-// that was scored has a grade of at least `floor`, however much else is excused or pending.
+// **Excused work never counts as zero.** The grade is the same as if it had never been set, so it
+// uses up no drop either. That goes for the pending exam too.
+pub proof fn excused_is_as_if_never_set(grade: Grade, other: Grade) {
+  require have_same_scores(grade.work(), other.work())
+  claim grade.percent == other.percent
+
+  never_higher(grade, other)
+  never_higher(other, grade)
+}
+
+// The same harm, seen from the student's side. Someone who has at least `floor` percent on each
+// thing that was scored has a grade of at least `floor`, however much else is excused or pending.
 pub proof fn only_scores_count(grade: Grade, floor: Percent) {
   require every category in grade.work() { are_all_at_least(category.items, floor) }
   claim if grade.percent is some(percent) { percent >= floor }
@@ -62,6 +69,17 @@ pub spec fn are_items_raised(before: [Item], after: [Item]) -> Bool {
       }
   }
 }
+
+// The same work, apart from any items that have no score.
+pub spec fn have_same_scores(one: [Category], other: [Category]) -> Bool {
+  one.size == other.size and every i in 0..one.size {
+    one[i].weight == other[i].weight
+      and one[i].allowance == other[i].allowance
+      and scored_only(one[i].items) == scored_only(other[i].items)
+  }
+}
+
+pub spec fn scored_only(items: [Item]) -> [Item] { items.filter(item => item.mark is :scored(_)) }
 
 spec fn are_all_at_least(items: [Item], floor: Percent) -> Bool {
   every item in items {

@@ -75,6 +75,18 @@ proof fn percent_rises(low: Percent, high: Percent, before: WeightedSum, after: 
   )
 }
 
+proof fn grade_rises(before: Grade, after: Grade) {
+  require before.averages.size == after.averages.size
+  require every i in 0..before.averages.size { is_no_higher(before.averages[i], after.averages[i]) }
+  claim (before.percent is none) == (after.percent is none)
+  claim if before.percent is some(low) and after.percent is some(high) { low <= high }
+
+  sum_rises(before.averages, after.averages)
+  if before.percent is some(low) and after.percent is some(high) {
+    percent_rises(low, high, weighted_sum(before.averages), weighted_sum(after.averages))
+  }
+}
+
 proof fn totals_keep_floor(items: [Item], dropped: [Bool], floor: Percent) {
   require are_all_at_least(items, floor), dropped.size == items.size
   claim total_earned(items, dropped) * 10_000 >= floor.units * total_possible(items, dropped)
