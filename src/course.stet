@@ -1,7 +1,7 @@
 // The teacher's rules for a course, which come from a JSON file.
 import json { Json }
 import unicode
-import ./letters { Boundary, Letter }
+import ./letters { Boundary, Letter, begins_at_zero, have_own_boundaries }
 import ./work { Possible, Weight }
 
 pub type Name = Text where not unicode.trim(it).is_empty(), "can't be blank"
@@ -30,6 +30,28 @@ pub type Course {
   pub readonly remaining_exam: Text?,
   pub readonly letters: List<Letter>,
 }
+  // Every grade has just one letter.
+  claim begins_at_zero(@letters) and have_own_boundaries(@letters)
+
+  // A name can only mean one assignment, so a column or the remaining exam can't stand for two.
+  claim have_own_names(@categories)
+  claim if @remaining_exam is some(exam) { has_assignment(@categories, exam) }
+
+pub spec fn is_same_name(one: Str, other: Str) -> Bool {
+  unicode.name_key(one) == unicode.name_key(other)
+}
+
+spec fn have_own_names(categories: [CategoryRules]) -> Bool {
+  every c, one in categories, d, other in categories {
+    every i, first in one.assignments, j, second in other.assignments {
+      if is_same_name(first.name, second.name) { c == d and i == j }
+    }
+  }
+}
+
+spec fn has_assignment(categories: [CategoryRules], name: Str) -> Bool {
+  any category in categories, each in category.assignments { is_same_name(each.name, name) }
+}
 
 pub type CourseError =
   | malformed(json.Error)
@@ -54,17 +76,32 @@ CourseError is Shown {
 
 // An unknown field is refused, since a misspelled "protected" would otherwise be ignored.
 pub fn Course.read(source: [u8]) -> Course {
+  // The course is what the file says.
+  claim if succeeds {
+    any file: CourseFile {
+      json.means_strictly(json.unmarked(source), file) and result.is_from(file)
+    }
+  }
+
   file = json.decode_strict<CourseFile>(source) catch e { fail CourseError.malformed(e) }
-  course = Course {
+  letters = file.letters.map((name, boundary) => Letter { name, boundary })
+  check_categories(file.categories)
+  check_assignments(file.categories, file.remaining_exam)
+  check_letters(letters)
+  Course {
     name: file.name,
     categories: file.categories,
     remaining_exam: file.remaining_exam,
-    letters: file.letters.map((name, boundary) => Letter { name, boundary }),
+    letters,
   }
+}
 
-  course.check_assignments()
-  course.check_letters()
-  course
+spec fn Course.is_from(self, file: CourseFile) -> Bool {
+  @name == file.name
+    and @categories == file.categories
+    and @remaining_exam == file.remaining_exam
+    and @letters
+      == file.letters.entry_list().map(entry => Letter { name: entry.key, boundary: entry.value })
 }
 
 pub fn Course.assignments(self) -> List<Assignment> {
@@ -75,22 +112,68 @@ pub fn Course.is_remaining_exam(self, assignment: Assignment) -> Bool {
   @remaining_exam is some(exam) and unicode.name_key(exam) == unicode.name_key(assignment.name)
 }
 
-fn Course.check_assignments(self) {
-  assignments = @assignments()
-  check_unique(@categories.map(category => category.name))
-  check_unique(assignments.map(assignment => assignment.name))
-  if not @categories.any(category => category.weight > 0 and category.assignments.size > 0) {
+fn check_categories(categories: [CategoryRules]) {
+  var seen = Set<Text>()
+  for category in categories {
+    if not seen.add(unicode.name_key(category.name)) {
+      fail CourseError.repeated_name(category.name)
+    }
+  }
+}
+
+fn check_assignments(categories: [CategoryRules], remaining_exam: Name?) {
+  claim if succeeds { have_own_names(categories) }
+  claim if succeeds and remaining_exam is some(exam) { has_assignment(categories, exam) }
+
+  var places = Map<Text, (Int, Int)>()
+  for c, category in categories {
+    invariant are_listed_up_to(places, categories, c, 0)
+
+    for i, assignment in category.assignments {
+      invariant are_listed_up_to(places, categories, c, i)
+
+      key = unicode.name_key(assignment.name)
+      if places.has(key) { fail CourseError.repeated_name(assignment.name) }
+      places[key] = (c, i)
+    }
+  }
+
+  if not categories.any(category => category.weight > 0 and category.assignments.size > 0) {
     fail CourseError.no_weight
   }
 
-  if @remaining_exam is some(exam) and not assignments.any(each => @is_remaining_exam(each)) {
+  if remaining_exam is some(exam) and not places.has(unicode.name_key(exam)) {
     fail CourseError.unknown_exam(exam)
   }
 }
 
-fn Course.check_letters(self) {
+// `places` says where each assignment before this position is, and has only the course's names.
+spec fn are_listed_up_to(
+  places: Map<Text, (Int, Int)>,
+  categories: [CategoryRules],
+  category: Int,
+  assignment: Int,
+) -> Bool {
+  (every c, rules in categories, i, each in rules.assignments {
+    if c < category or (c == category and i < assignment) {
+      places.get(unicode.name_key(each.name)) == (c, i)
+    }
+  })
+    and every key, _ in places {
+      any rules in categories, each in rules.assignments { unicode.name_key(each.name) == key }
+    }
+}
+
+fn check_letters(letters: [Letter]) {
+  claim succeeds == (begins_at_zero(letters) and have_own_boundaries(letters))
+
   var names = Map<Int, Text>()
-  for letter in @letters {
+  for i, letter in letters {
+    invariant have_own_boundaries(letters[..i])
+    invariant every units: Int {
+      names.has(units) == any earlier in letters[..i] { earlier.boundary.units == units }
+    }
+
     if names.get(letter.boundary.units) is some(other) {
       fail CourseError.shared_boundary(other, letter.name)
     }
@@ -99,11 +182,4 @@ fn Course.check_letters(self) {
   }
 
   if not names.has(0) { fail CourseError.no_lowest_letter }
-}
-
-fn check_unique(names: [Name]) {
-  var seen = Set<Text>()
-  for name in names {
-    if not seen.add(unicode.name_key(name)) { fail CourseError.repeated_name(name) }
-  }
 }

@@ -40,6 +40,7 @@ test "a number that's out of range, or would be rounded, is refused" {
 test "names have to be there, and to differ" {
   expect problem_after("Motion", " ") == `"categories[0].assignments[1].name": can't be blank`
   expect problem_after("Motion", "QUIZ 1") == `the name "Quiz 1" is used twice`
+  expect problem_after("Motion", " warm-UP") == `the name " warm-UP" is used twice`
   expect problem_after("Quizzes", "Exams") == "the name Exams is used twice"
   expect problem_after(`"B": 80`, `"A": 80`) == `"letters.*, line 34": appears twice`
 }
@@ -57,4 +58,11 @@ test "every grade has to have just one letter" {
 
 test "something has to count" {
   expect Course.read(`{"name": "Art", "categories": [], "letters": {"P": 0}}`) fails :no_weight
+
+  // One category has the weight, and another the assignments.
+  expect Course.read(`
+    {"name": "Art", "letters": {"P": 0}, "categories": [
+      {"name": "Empty", "weight": 1, "assignments": []},
+      {"name": "Practice", "weight": 0, "assignments": [{"name": "Sketch", "points": 1}]}]}
+    `) fails :no_weight
 }

@@ -4,6 +4,14 @@ import ./grade { Percent }
 pub type Boundary = Percent where it >= 0
 pub data Letter { name: Text, boundary: Boundary }
 
+pub spec fn begins_at_zero(letters: [Letter]) -> Bool {
+  any letter in letters { letter.boundary == 0 }
+}
+
+pub spec fn have_own_boundaries(letters: [Letter]) -> Bool {
+  every i in 0..letters.size, j in 0..i { letters[i].boundary != letters[j].boundary }
+}
+
 // Returns the highest letter that this grade reaches. The letters may be in any order.
 pub fn letter_for(letters: [Letter], percent: Percent) -> Letter? {
   claim (result is none) == letters.all(letter => percent < letter.boundary)
