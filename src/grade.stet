@@ -9,6 +9,7 @@ pub type Percent = Number
 // it reaches one just when the exact grade does. It's none if nothing with any weight is scored.
 pub type Grade { pub readonly averages: List<Average>, pub readonly percent: Percent? }
   claim is_percent_of(@percent, weighted_sum(@averages))
+  claim if @percent is some(percent) { percent >= 0 }
 
 // The weights times the averages add up to `top / bottom`, and the weights alone to `weight`.
 pub spec data WeightedSum { top: Int, bottom: Int, weight: Int }

@@ -31,6 +31,8 @@ pub fn letters_above(letters: [Letter], percent: Percent?) -> List<Letter> {
       == (letters.has(letter) and if percent is some(grade) { grade < letter.boundary })
   }
 
+  claim every i in 1..result.size { result[i - 1].boundary <= result[i].boundary }
+
   letters
     .filter(letter => not reaches(percent, letter.boundary))
     .sorted_by(letter => letter.boundary)

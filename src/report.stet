@@ -17,9 +17,11 @@ pub fn render(statement: Statement, course_name: Str) -> Text {
 }
 
 fn grade_line(statement: Statement) -> Text {
+  claim never panics
+
   label = if statement.outlook is none { "Grade" } else { "Grade so far" }
   percent = statement.grade.percent else return "{label}: none, as no work counts"
-  letter = statement.letter else panic("a course has a letter that begins at 0")
+  letter = statement.letter else panic("a Statement with a grade has a letter")
   "{label}: {percent}% ({letter.name})"
 }
 

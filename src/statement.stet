@@ -1,11 +1,19 @@
 // What a student is told: the grade, its letter, and what each higher letter would take.
 import ./grade { Grade }
-import ./letters { Letter, letter_for, letters_above }
+import ./letters { Letter, begins_at_zero, letter_for, letters_above }
 import ./sheet { Student }
 import ./target { Place }
 import ./work { Points }
 
-pub data Statement { student: Text, grade: Grade, letter: Letter?, outlook: Outlook? }
+pub type Statement {
+  pub readonly student: Text,
+  pub readonly grade: Grade,
+  pub readonly letter: Letter?,
+  pub readonly outlook: Outlook?,
+}
+  // Every grade has a letter, and there's no letter without a grade.
+  claim (@letter is none) == (@grade.percent is none)
+  claim if @outlook is some(outlook) { target.has_place(@grade.work(), outlook.exam) }
 
 // This is only there while the exam is still to be taken.
 pub data Outlook { exam: Place, goals: List<Goal> }
@@ -14,7 +22,11 @@ pub data Outlook { exam: Place, goals: List<Goal> }
 pub data Goal { letter: Letter, score: Points? }
 
 pub fn Statement.of(student: Student, letters: [Letter]) -> Statement {
-  claim if succeeds { result.grade.work() == student.work }
+  proved require begins_at_zero(letters)
+  claim if succeeds {
+    result.student == student.name and result.grade.work() == student.work
+  }
+
   claim if succeeds and result.grade.percent is some(percent) {
     result.letter == letter_for(letters, percent)
   }

@@ -28,6 +28,8 @@ test "with no grade yet, every letter has one" {
   expect ann.letter is none and ann.goals() == [("F", 0), ("B", 80), ("A", 90)]
 }
 
+test "a grade of 0 has a letter" { expect statement(:scored(0), :scored(0)).letter == scale[2] }
+
 test "once the exam is taken or excused, there's nothing to aim for" {
   ann = statement(:scored(85), each(Mark.scored(80), Mark.excused))
   expect ann.letter == scale[1] and ann.outlook is none
