@@ -49,7 +49,7 @@ spec fn have_own_names(categories: [CategoryRules]) -> Bool {
   }
 }
 
-spec fn has_assignment(categories: [CategoryRules], name: Str) -> Bool {
+pub spec fn has_assignment(categories: [CategoryRules], name: Str) -> Bool {
   any category in categories, each in category.assignments { is_same_name(each.name, name) }
 }
 
@@ -105,6 +105,11 @@ spec fn Course.is_from(self, file: CourseFile) -> Bool {
 }
 
 pub fn Course.assignments(self) -> List<Assignment> {
+  claim every rules in @categories, each in rules.assignments { result.has(each) }
+  claim every each in result {
+    any rules in @categories { rules.assignments.has(each) }
+  }
+
   @categories.flat_map(category => category.assignments)
 }
 

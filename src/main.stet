@@ -7,8 +7,9 @@ import unicode
 import ./average { WrongDrops }
 import ./course { Course }
 import ./report
-import ./sheet { Student }
+import ./sheet
 import ./statement { Statement }
+import ./work { Student }
 
 // Prints each student's grade, what was dropped, and the exam score needed for each higher letter.
 data Options {

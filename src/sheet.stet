@@ -2,10 +2,11 @@
 // names, and each of the others is headed by an assignment's name.
 import csv
 import unicode
-import ./course { Assignment, Course }
-import ./work { Category, Item, Mark, Number, Points }
+import ./course { Assignment, Course, is_same_name }
+import ./meaning
+import ./work { Category, Item, Mark, Number, Points, Student }
 
-pub data Student { name: Text, work: List<Category> }
+part proofs/sheet
 
 pub data SheetError { line: Size, problem: Problem }
 
@@ -76,10 +77,22 @@ data Column { position: Size?, may_be_pending: Bool }
 // Returns each assignment's column, by the name that the course gives it. A column that the course
 // doesn't know is refused, since its scores would otherwise be left out of every grade.
 fn find_columns(headings: [Text], course: Course) -> Map<Text, Column> {
+  claim if succeeds { are_columns_of(result, headings, course) }
+  claim if succeeds {
+    headings.size > 0 and meaning.are_all_assignments(headings, course)
+  }
+
   if headings.is_empty() { fail Problem.no_header }
-  known = Set.of(course.assignments().map(assignment => unicode.name_key(assignment.name)))
+  assignments = course.assignments()
+  known = Set.of(assignments.map(assignment => unicode.name_key(assignment.name)))
   var positions = Map<Text, Size>()
   for position in 1..headings.size {
+    invariant meaning.are_all_assignments(headings[..position], course)
+    invariant every at in 1..position { positions.get(unicode.name_key(headings[at])) == at }
+    invariant every key, at in positions {
+      1 <= at < position and unicode.name_key(headings[at]) == key
+    }
+
     key = unicode.name_key(headings[position])
     if key.is_empty() { fail Problem.blank_heading(position + 1) }
     if not known.has(key) { fail Problem.unknown_column(headings[position]) }
@@ -88,7 +101,12 @@ fn find_columns(headings: [Text], course: Course) -> Map<Text, Column> {
   }
 
   var columns = Map<Text, Column>()
-  for assignment in course.assignments() {
+  for i, assignment in assignments {
+    invariant every earlier in assignments[..i] { columns.has(earlier.name) }
+    invariant every name, column in columns {
+      is_column_of(column, name, headings, course.remaining_exam)
+    }
+
     position = positions.get(unicode.name_key(assignment.name))
     may_be_pending = course.is_remaining_exam(assignment)
     if position is none and not may_be_pending { fail Problem.missing_column(assignment.name) }
@@ -99,6 +117,12 @@ fn find_columns(headings: [Text], course: Course) -> Map<Text, Column> {
 }
 
 fn read_student(row: [Text], columns: Map<Text, Column>, course: Course) -> Student {
+  claim every headings: List<Text> {
+    if succeeds and row.size == headings.size and are_columns_of(columns, headings, course) {
+      meaning.is_student_of(result, row, headings, course)
+    }
+  }
+
   name = unicode.trim(row[0])
   if name.is_empty() { fail Problem.no_name }
 
@@ -113,6 +137,15 @@ fn read_student(row: [Text], columns: Map<Text, Column>, course: Course) -> Stud
 }
 
 fn read_item(row: [Text], columns: Map<Text, Column>, assignment: Assignment) -> Item {
+  claim every headings: List<Text>, exam: Text? {
+    if succeeds
+        and row.size == headings.size
+        and columns.get(assignment.name) is some(column)
+        and is_column_of(column, assignment.name, headings, exam) {
+      meaning.is_item_of(result, assignment, row, headings, exam)
+    }
+  }
+
   name = assignment.name
   column = columns.get(name) else panic("every assignment has a Column")
   cell = if column.position is some(position) { unicode.trim(row[position]) } else { "" }
@@ -124,6 +157,8 @@ fn read_item(row: [Text], columns: Map<Text, Column>, assignment: Assignment) ->
 }
 
 fn read_mark(cell: Str) -> Mark? {
+  claim every mark: Mark { (result == mark) == meaning.says(cell, mark) }
+
   if cell.is_empty() { return :pending }
   if cell.lower_ascii() is "excused" | "ex" { return :excused }
   :scored(try Points.of(try Number.read(cell)))

@@ -1,9 +1,8 @@
 // What a student is told: the grade, its letter, and what each higher letter would take.
 import ./grade { Grade }
 import ./letters { Letter, begins_at_zero, letter_for, letters_above }
-import ./sheet { Student }
 import ./target { Place }
-import ./work { Points }
+import ./work { Points, Student }
 
 pub type Statement {
   pub readonly student: Text,

@@ -14,3 +14,5 @@ pub data Item { name: Text, possible: Possible, is_protected: Bool, mark: Mark }
 
 // Up to `allowance` of the items may be dropped.
 pub data Category { name: Text, weight: Weight, allowance: Size, items: List<Item> }
+
+pub data Student { name: Text, work: List<Category> }
