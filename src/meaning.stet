@@ -1,8 +1,38 @@
 // What the two files say about a student. `sheet` is proved to read just this, so nothing here may
 // call it.
+import csv
 import unicode
 import ./course { Assignment, Course, has_assignment, is_same_name }
 import ./work { Item, Mark, Number, Student }
+
+// The rows are the text's, as RFC 4180 divides it.
+pub spec fn are_rows_of(rows: [List<Text>], text: Str) -> Bool {
+  csv.has_same_cells(rows, table_of(text))
+}
+
+pub spec fn table_of(text: Str) -> List<List<List<u8>>> {
+  csv.table_of(csv.without_bom(text, true), ',')
+}
+
+// **Each score is its own student's.** After the headings, each row that isn't empty gives one
+// student, in order.
+pub spec fn is_class_of(students: [Student], rows: [List<Text>], course: Course) -> Bool {
+  rows.size > 0
+    and are_all_assignments(rows[0], course)
+    and students.size == filled_count(rows[1..])
+    and every at in 1..rows.size {
+      if is_filled(rows[at]) {
+        students.get(filled_count(rows[1..at])) is some(student)
+          and is_student_of(student, rows[at], rows[0], course)
+      }
+    }
+}
+
+pub spec fn is_filled(row: [Text]) -> Bool {
+  any cell in row { not cell.is_blank() }
+}
+
+pub spec fn filled_count(rows: [List<Text>]) -> Int { rows.count(row => is_filled(row)) }
 
 // The name is the row's, and the work is the course's, with the row's marks.
 pub spec fn is_student_of(student: Student, row: [Text], headings: [Text], course: Course) -> Bool {
@@ -54,4 +84,8 @@ pub spec fn says(cell: Str, mark: Mark) -> Bool {
 // No column's scores are left out of the grades.
 pub spec fn are_all_assignments(headings: [Text], course: Course) -> Bool {
   every at in 1..headings.size { has_assignment(course.categories, headings[at]) }
+}
+
+pub spec fn have_own_names(students: [Student]) -> Bool {
+  every i in 0..students.size, j in 0..i { not is_same_name(students[i].name, students[j].name) }
 }

@@ -43,21 +43,48 @@ fn describe(problem: Problem) -> LogLine {
 }
 
 pub fn read(text: Str, course: Course) -> List<Student> {
+  claim every rows: List<List<Text>> {
+    if succeeds and meaning.are_rows_of(rows, text) { meaning.is_class_of(result, rows, course) }
+  }
+
+  claim if succeeds { meaning.have_own_names(result) }
+
   read_rows(text, course) catch csv.ParseError(e) {
     fail SheetError { line: e.line, problem: :malformed(e.kind) }
   }
 }
 
 fn read_rows(text: Str, course: Course) -> List<Student> {
+  claim every rows: List<List<Text>> {
+    if succeeds and meaning.are_rows_of(rows, text) { meaning.is_class_of(result, rows, course) }
+  }
+
+  claim if succeeds { meaning.have_own_names(result) }
+
   var reader = csv.named_reader(text, ','), students = List<Student>(), names = Set<Text>()
   columns = find_columns(reader.names, course) catch problem {
     fail SheetError { line: reader.line, problem }
   }
 
+  spec table = meaning.table_of(text)
+  spec var done = 1
+  proof csv.table_splits_at_first_record(reader.names, csv.without_bom(text, true), ',')
+  proof headings_are_read(text, reader.names, course)
   while reader.next() {
+    invariant reader.separator_byte() == ',' and not reader.is_exact()
+    invariant 0 < done <= table.size and table[done..] == csv.table_of(reader.remaining(), ',')
+    invariant is_read_up_to(text, done, reader.names, students, course)
+    invariant every student in students { names.has(unicode.name_key(student.name)) }
+    invariant meaning.have_own_names(students)
+
     // A spreadsheet saves an empty row as a line of commas.
-    if reader.row.all(cell => cell.is_blank()) { continue }
-    student = read_student(reader.row, columns, course) catch problem {
+    if reader.row.all(cell => cell.is_blank()) {
+      proof row_is_read(text, done, reader.names, students, course, reader.row, none)
+      spec done += 1
+      continue
+    }
+
+    student = read_student(reader.row, reader.names, columns, course) catch problem {
       fail SheetError { line: reader.line, problem }
     }
 
@@ -65,6 +92,8 @@ fn read_rows(text: Str, course: Course) -> List<Student> {
       fail SheetError { line: reader.line, problem: :repeated_student(student.name) }
     }
 
+    proof row_is_read(text, done, reader.names, students, course, reader.row, student)
+    spec done += 1
     students.push(student)
   }
 
@@ -116,12 +145,15 @@ fn find_columns(headings: [Text], course: Course) -> Map<Text, Column> {
   columns
 }
 
-fn read_student(row: [Text], columns: Map<Text, Column>, course: Course) -> Student {
-  claim every headings: List<Text> {
-    if succeeds and row.size == headings.size and are_columns_of(columns, headings, course) {
-      meaning.is_student_of(result, row, headings, course)
-    }
-  }
+fn read_student(
+  row: [Text],
+  headings: [Text],
+  columns: Map<Text, Column>,
+  course: Course,
+) -> Student {
+  require row.size == headings.size
+  proved require are_columns_of(columns, headings, course)
+  claim if succeeds { meaning.is_student_of(result, row, headings, course) }
 
   name = unicode.trim(row[0])
   if name.is_empty() { fail Problem.no_name }

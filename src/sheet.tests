@@ -1,3 +1,5 @@
+import random
+
 const rules = `
   {
     "name": "Art",
@@ -14,9 +16,11 @@ const header = "Name,Étude,Mural,Final\n"
 
 fn students(text: Str) -> List<Student> { read(text, Course.read(rules)) }
 
-fn marks(text: Str) -> List<Mark> {
-  students(text)[0].work.flat_map(category => category.items.map(item => item.mark))
+fn marks_of(student: Student) -> List<Mark> {
+  student.work.flat_map(category => category.items.map(item => item.mark))
 }
+
+fn marks(text: Str) -> List<Mark> { marks_of(students(text)[0]) }
 
 fn problem(text: Str) -> Text {
   _ = students(text) catch e { return "{e}" }
@@ -84,4 +88,38 @@ test "a student has just one row, with a cell for each column" {
     line: 2,
     problem: :malformed(:wrong_cell_count),
   }
+}
+
+data DrawnRow { etude: Points?, mural: Points?, final: Mark, follows_empty_row: Bool }
+
+fn scored_or_excused(points: Points?) -> Mark {
+  if points is some(score) { :scored(score) } else { :excused }
+}
+
+fn cell_for(mark: Mark) -> Text {
+  match mark {
+    :scored(points) => "{points}"
+    :excused => "excused"
+    :pending => ""
+  }
+}
+
+// The claims only cover a sheet that's accepted. This shows that a valid one is.
+test "any valid sheet reads back, whatever the order of its columns" (
+  drawn: List<DrawnRow>,
+  seed: u64,
+) {
+  var order: List<Int> = [0, 1, 2], rng = random.new(seed)
+  rng.shuffle(edit order)
+  headings = ["ÉTUDE", " mural", "\"Final\""]
+  var text = "\u{feff}Name,{order.map(at => Text(headings[at])).join(",")}\r\n"
+  var expected = List<(Text, List<Mark>)>()
+  for n, row in drawn {
+    written: List<Mark> = [scored_or_excused(row.etude), scored_or_excused(row.mural), row.final]
+    if row.follows_empty_row { text.add(", ,,\n") }
+    text.add("\"Lee, {n}\",{order.map(at => cell_for(written[at])).join(",")}\n")
+    expected.push(("Lee, {n}", written))
+  }
+
+  expect students(text).map(student => (student.name, marks_of(student))) == expected
 }
