@@ -5,11 +5,11 @@ import cli
 import io
 import unicode
 import ./average { WrongDrops }
-import ./course { Course }
+import ./course { Course, is_same_name }
 import ./report
 import ./sheet
 import ./statement { Statement }
-import ./work { Student }
+import ./work { Student, is_one_pending_at_most }
 
 // Prints each student's grade, what was dropped, and the exam score needed for each higher letter.
 data Options {
@@ -36,6 +36,13 @@ fn read_file(file: cli.File) -> Text {
 }
 
 fn chosen(take students: List<Student>, wanted: Text?) -> List<Student> {
+  // With a name, that student is chosen and nobody else is.
+  claim if succeeds {
+    result == (old students).filter(student => {
+      if wanted is some(name) { is_same_name(student.name, name) } else { true }
+    })
+  }
+
   name = wanted else return students
   students.retain(student => unicode.name_key(student.name) == unicode.name_key(name))
   if students.is_empty() {
@@ -46,6 +53,8 @@ fn chosen(take students: List<Student>, wanted: Text?) -> List<Student> {
 }
 
 fn statement_text(student: Student, course: Course) -> Text {
+  proved require is_one_pending_at_most(student.work)
+
   statement = Statement.of(student, course.letters) catch WrongDrops(_) {
     fail Failure {
       fault: :wrong_drops,
@@ -57,6 +66,13 @@ fn statement_text(student: Student, course: Course) -> Text {
 }
 
 fn run(options: Options) {
+  // A statement is only made for a student who was read with this course, and by its letters.
+  claim before Statement.of(student, letters) {
+    any sheet.read(_, course) returned students {
+      students.has(student) and letters == course.letters
+    }
+  }
+
   rules = read_file(options.course)
   course = Course.read(rules) catch e {
     fail Failure { fault: :bad_input, message: "{options.course}: {e}" }

@@ -4,7 +4,7 @@ import csv
 import unicode
 import ./course { Assignment, Course, is_same_name }
 import ./meaning
-import ./work { Category, Item, Mark, Number, Points, Student }
+import ./work { Category, Item, Mark, Number, Points, Student, is_one_pending_at_most }
 
 part proofs/sheet
 
@@ -48,6 +48,9 @@ pub fn read(text: Str, course: Course) -> List<Student> {
   }
 
   claim if succeeds { meaning.have_own_names(result) }
+  claim if succeeds {
+    every student in result { is_one_pending_at_most(student.work) }
+  }
 
   read_rows(text, course) catch csv.ParseError(e) {
     fail SheetError { line: e.line, problem: :malformed(e.kind) }
@@ -60,6 +63,9 @@ fn read_rows(text: Str, course: Course) -> List<Student> {
   }
 
   claim if succeeds { meaning.have_own_names(result) }
+  claim if succeeds {
+    every student in result { is_one_pending_at_most(student.work) }
+  }
 
   var reader = csv.named_reader(text, ','), students = List<Student>(), names = Set<Text>()
   columns = find_columns(reader.names, course) catch problem {
@@ -76,6 +82,7 @@ fn read_rows(text: Str, course: Course) -> List<Student> {
     invariant is_read_up_to(text, done, reader.names, students, course)
     invariant every student in students { names.has(unicode.name_key(student.name)) }
     invariant meaning.have_own_names(students)
+    invariant every student in students { is_one_pending_at_most(student.work) }
 
     // A spreadsheet saves an empty row as a line of commas.
     if reader.row.all(cell => cell.is_blank()) {
@@ -92,6 +99,7 @@ fn read_rows(text: Str, course: Course) -> List<Student> {
       fail SheetError { line: reader.line, problem: :repeated_student(student.name) }
     }
 
+    proof only_the_exam_is_pending(student, reader.row, reader.names, course)
     proof row_is_read(text, done, reader.names, students, course, reader.row, student)
     spec done += 1
     students.push(student)

@@ -2,7 +2,7 @@
 import ./grade { Grade }
 import ./letters { Letter, begins_at_zero, letter_for, letters_above }
 import ./target { Place }
-import ./work { Points, Student }
+import ./work { Points, Student, is_one_pending_at_most }
 
 pub type Statement {
   pub readonly student: Text,
@@ -21,7 +21,7 @@ pub data Outlook { exam: Place, goals: List<Goal> }
 pub data Goal { letter: Letter, score: Points? }
 
 pub fn Statement.of(student: Student, letters: [Letter]) -> Statement {
-  proved require begins_at_zero(letters)
+  proved require begins_at_zero(letters), is_one_pending_at_most(student.work)
   claim if succeeds {
     result.student == student.name and result.grade.work() == student.work
   }

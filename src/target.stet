@@ -6,7 +6,7 @@ import ./average { Average }
 import ./fairness
 import ./grade { Grade }
 import ./letters { Boundary, reaches }
-import ./work { Category, Item, Points }
+import ./work { Category, Item, Points, is_one_pending_at_most }
 
 part proofs/target
 
@@ -14,8 +14,16 @@ part proofs/target
 pub data Place { category: Size, item: Size }
 
 pub fn find_pending(work: [Category]) -> Place? {
+  proved require is_one_pending_at_most(work)
   claim if result is some(place) {
     has_place(work, place) and work[place.category].items[place.item].mark is :pending
+  }
+
+  // Nothing else is to come, so the grade that a target promises is the final one.
+  claim if result is some(place) {
+    every c, category in work, i, item in category.items {
+      if item.mark is :pending { c == place.category and i == place.item }
+    }
   }
 
   claim (result is none) == work.all(category => category.items.all(item => item.mark != :pending))

@@ -16,3 +16,11 @@ pub data Item { name: Text, possible: Possible, is_protected: Bool, mark: Mark }
 pub data Category { name: Text, weight: Weight, allowance: Size, items: List<Item> }
 
 pub data Student { name: Text, work: List<Category> }
+
+pub spec fn is_one_pending_at_most(work: [Category]) -> Bool {
+  every c, one in work, d, other in work {
+    every i, first in one.items, j, second in other.items {
+      if first.mark is :pending and second.mark is :pending { c == d and i == j }
+    }
+  }
+}

@@ -1,4 +1,4 @@
-// What `find_columns` learns from the headings, and each row then relies on.
+// Why the students are the sheet's: first what each column is, and then a row at a time.
 part of sheet
 
 spec fn are_columns_of(columns: Map<Text, Column>, headings: [Text], course: Course) -> Bool {
@@ -116,4 +116,10 @@ proof fn row_is_read(
       class_stays(students, rows, done, course)
     }
   }
+}
+
+// A pending item has the remaining exam's name, and no two assignments share a name.
+proof fn only_the_exam_is_pending(student: Student, row: [Text], headings: [Text], course: Course) {
+  require meaning.is_student_of(student, row, headings, course)
+  claim is_one_pending_at_most(student.work)
 }
