@@ -1,9 +1,10 @@
 #!/usr/bin/env python3
 """Runs the built program, $PROGRAM, on random classes, and checks what it prints.
 
-Small courses are checked against every choice of drops. A large one is checked by giving each
-student the exam score that their statement names, and then one point less.
+A small course's statements are checked against every choice of drops. A large one is checked by
+giving each student the exam score that their statement names, and then one point less.
 """
+import collections
 import csv
 import itertools
 import json
@@ -16,41 +17,51 @@ from fractions import Fraction
 
 LETTERS = {"A": 90, "A-": 86.5, "B": 80, "C": 70, "D": 60, "F": 0}
 BOUNDARIES = {letter: Fraction(str(boundary)) for letter, boundary in LETTERS.items()}
+POINTS = [5, 20, 100, 250, 0.5, 7.25, 37.5, 99.99]
 rng = random.Random(1)
+seen = collections.Counter()
 
 
-def random_course(category_count, most_assignments, most_drops):
+def random_course(category_count, most_assignments, most_drops, all_points=POINTS):
     categories = [
         {
             "name": f"c{c}",
-            "weight": rng.randint(1, 40),
+            "weight": rng.choice([0, rng.randint(1, 40), rng.randint(1, 40), rng.randint(1, 4000) / 100]),
             "drops": rng.randint(0, most_drops),
             "assignments": [
-                {"name": f"a{c}.{a}", "points": rng.choice([5, 20, 100, 250]), "protected": rng.random() < 0.25}
+                {"name": f"a{c}.{a}", "points": rng.choice(all_points), "protected": rng.random() < 0.25}
                 for a in range(rng.randint(1, most_assignments))
             ],
         }
         for c in range(category_count)
     ]
+    if not any(category["weight"] for category in categories):
+        rng.choice(categories)["weight"] = 0.01  # A course with no weight at all is refused.
     exam = rng.choice(rng.choice(categories)["assignments"])["name"]
-    return {"name": "Course", "categories": categories, "remaining_exam": exam, "letters": LETTERS}
+    letters = dict(rng.sample(list(LETTERS.items()), len(LETTERS)))
+    return {"name": "Course", "categories": categories, "remaining_exam": exam, "letters": letters}
 
 
-def random_row(course):
+def random_row(course, exam_is_to_come=True, in_halves=False):
+    """With `in_halves`, each score is none, half or all of its points, so that ties are common."""
     skill = rng.uniform(0.5, 1)
     row = {}
     for category in course["categories"]:
         for assignment in category["assignments"]:
-            share = min(max(rng.gauss(skill, 0.2), 0), 1.05)
+            share = rng.choice([0, 0.5, 1]) if in_halves else min(max(rng.gauss(skill, 0.2), 0), 1.05)
             row[assignment["name"]] = "excused" if rng.random() < 0.1 else f"{share * assignment['points']:.2f}"
-    return {**row, course["remaining_exam"]: ""}
+    return {**row, course["remaining_exam"]: ""} if exam_is_to_come else row
+
+
+def exact(number):
+    return Fraction(str(number))
 
 
 def statements(course, rows):
     with open("course.json", "w") as file:
         json.dump(course, file)
     with open("scores.csv", "w", newline="") as file:
-        writer = csv.DictWriter(file, ["Student", *rows[0]])
+        writer = csv.DictWriter(file, ["Student", *rng.sample(list(rows[0]), len(rows[0]))])
         writer.writeheader()
         writer.writerows({"Student": f"s{n}", **row} for n, row in enumerate(rows))
     output = subprocess.check_output([os.environ["PROGRAM"], "course.json", "scores.csv"], text=True)
@@ -65,16 +76,20 @@ def stated_grade(text):
 
 
 def stated_goals(text):
-    found = re.findall(r"^  (\S+) +(\d+|out) of", text.partition("Score needed")[2], re.M)
-    return {letter: None if score == "out" else int(score) for letter, score in found}
+    found = re.findall(r"^  (\S+) +([\d.]+|out) of", text.partition("Score needed")[2], re.M)
+    return {letter: None if score == "out" else Fraction(score) for letter, score in found}
 
 
 def scored(category, row):
     return [each for each in category["assignments"] if row[each["name"]] not in ("", "excused")]
 
 
+def totals(kept, row):
+    return sum(Fraction(row[each["name"]]) for each in kept), sum(exact(each["points"]) for each in kept)
+
+
 def average(kept, row):
-    return sum(Fraction(row[each["name"]]) for each in kept) / sum(each["points"] for each in kept)
+    return Fraction(*totals(kept, row))
 
 
 def allowed_choices(category, row):
@@ -90,36 +105,95 @@ def allowed_choices(category, row):
 
 def exact_grade(course, row):
     parts = [
-        (category["weight"], max(average(kept, row) for kept in allowed_choices(category, row)))
+        (exact(category["weight"]), max(average(kept, row) for kept in allowed_choices(category, row)))
         for category in course["categories"]
         if scored(category, row)
     ]
-    return 100 * sum(weight * best for weight, best in parts) / sum(weight for weight, _ in parts) if parts else None
+    weights = sum(weight for weight, _ in parts)
+    return 100 * sum(weight * best for weight, best in parts) / weights if weights else None
 
 
-def check_against_every_choice(course, row, text):
+def right_choice(category, row):
+    """Returns what's left after the best drops. NOTES.md says which, if several are as good."""
+    choices = allowed_choices(category, row)
+    best = max(average(kept, row) for kept in choices)
+    best_choices = [kept for kept in choices if average(kept, row) == best]
+    most_kept = max(len(kept) for kept in best_choices)
+    seen["a drop that changes nothing"] += any(len(kept) < most_kept for kept in best_choices)
+    finalists = [kept for kept in best_choices if len(kept) == most_kept]
+    seen["a tie between drops"] += len(finalists) > 1
+    return max(finalists, key=lambda kept: [category["assignments"].index(each) for each in kept])
+
+
+def short(number):
+    return f"{float(number):.2f}".rstrip("0").rstrip(".")
+
+
+def rounded_down(percent):
+    return "{}.{:02}%".format(*divmod(math.floor(percent * 100), 100))
+
+
+def category_lines(category, row):
+    kept, summary = [], "no scores, so it's left out"
+    if scored(category, row):
+        kept = right_choice(category, row)
+        earned, possible = totals(kept, row)
+        summary = f"{short(earned)} of {short(possible)}, {rounded_down(100 * earned / possible)}"
+    yield f"{category['name']} (weight {short(category['weight'])}): {summary}"
+
+    for each in category["assignments"]:
+        cell, is_scored = row[each["name"]], each in scored(category, row)
+        notes = {
+            "dropped": is_scored and each not in kept,
+            "protected": each["protected"],
+            "extra credit": is_scored and Fraction(cell) > exact(each["points"]),
+        }
+        mark = f"{short(cell)} of {short(each['points'])}" if is_scored else cell or "to come"
+        yield f"{each['name']} {mark} {', '.join(note for note in notes if notes[note])}".strip()
+
+
+def outlook_lines(course, row, higher, goals):
+    """Checks the stated goals, and returns the lines that should give them."""
+    if not higher:
+        return ["There's no higher letter."]
+    exam = course["remaining_exam"]
+    [most] = [exact(a["points"]) for c in course["categories"] for a in c["assignments"] if a["name"] == exam]
+    lines = [f"Score needed on {exam}:"]
+    for letter in reversed(higher):
+        def earns(points):
+            grade = exact_grade(course, {**row, exam: points})
+            return points >= 0 and grade is not None and grade >= BOUNDARIES[letter]
+
+        score = goals[letter]
+        if score is None:
+            assert not earns(most), (course, row, letter)
+            lines.append(f"{letter} out of reach")
+        else:
+            assert score == most or (score < most and score.denominator == 1), (course, row, letter)
+            assert earns(score) and not earns(score - 1) and not earns(math.ceil(score) - 1), (course, row, letter)
+            seen["a target that isn't a whole number"] += score.denominator > 1
+            lines.append(f"{letter} {short(score)} of {short(most)}")
+    return lines
+
+
+def check_against_every_choice(course, student, row, text):
+    """Compares every word of the statement. test/run.sh checks how they're spaced."""
     grade = exact_grade(course, row)
     higher = [letter for letter in LETTERS if grade is None or grade < BOUNDARIES[letter]]
     letter = next((letter for letter in LETTERS if letter not in higher), None)
-    assert stated_grade(text) == (letter and (Fraction(math.floor(grade * 100), 100), letter)), text
+    exam_cell = row[course["remaining_exam"]]
+    seen[{"": "a pending exam", "excused": "an excused exam"}.get(exam_cell, "a scored exam")] += 1
+    seen["no grade"] += grade is None
+    seen["a weight of 0"] += any(category["weight"] == 0 for category in course["categories"])
 
-    dropped = re.findall(r"^  (\S+) .* dropped", text, re.M)
+    label = "Grade" if exam_cell else "Grade so far"
+    stated = "none, as no work counts" if grade is None else f"{rounded_down(grade)} ({letter})"
+    expected = [f"{student}, Course", f"{label}: {stated}"]
     for category in course["categories"]:
-        if choices := allowed_choices(category, row):
-            kept = [each for each in scored(category, row) if each["name"] not in dropped]
-            assert kept in choices and average(kept, row) == max(average(each, row) for each in choices), text
-
-    exam = course["remaining_exam"]
-    [most] = [a["points"] for c in course["categories"] for a in c["assignments"] if a["name"] == exam]
-    assert list(stated_goals(text)) == higher[::-1], text
-    for letter, score in stated_goals(text).items():
-        def earns(points):
-            return exact_grade(course, {**row, exam: points}) >= BOUNDARIES[letter]
-
-        if score is None:
-            assert not earns(most), text
-        else:
-            assert score <= most and earns(score) and (score == 0 or not earns(score - 1)), text
+        expected += category_lines(category, row)
+    if not exam_cell:
+        expected += outlook_lines(course, row, higher, stated_goals(text))
+    assert [" ".join(line.split()) for line in text.splitlines() if line] == expected, (text, expected)
 
 
 def check_promises_are_kept(course, rows):
@@ -132,16 +206,20 @@ def check_promises_are_kept(course, rows):
     ]
     assert len(promises) > 100
     for shortfall in [0, 1]:
-        finals = statements(course, [{**row, exam: score - shortfall} for row, _, score in promises])
+        finals = statements(course, [{**row, exam: short(score - shortfall)} for row, _, score in promises])
         for (_, letter, _), text in zip(promises, finals):
             assert (BOUNDARIES[stated_grade(text)[1]] >= BOUNDARIES[letter]) == (shortfall == 0), text
 
 
-for _ in range(30):
-    small = random_course(rng.randint(1, 3), most_assignments=6, most_drops=3)
-    rows = [random_row(small) for _ in range(15)]
-    for row, text in zip(rows, statements(small, rows)):
-        check_against_every_choice(small, row, text)
+for number in range(80):
+    is_coarse = number % 4 == 0
+    small = random_course(rng.randint(1, 3), 6, 3, all_points=[2, 4] if is_coarse else POINTS)
+    rows = [random_row(small, exam_is_to_come=n < 15, in_halves=is_coarse) for n in range(20)]
+    for n, (row, text) in enumerate(zip(rows, statements(small, rows))):
+        check_against_every_choice(small, f"s{n}", row, text)
+
+# A change to the drawing mustn't lose one of the rarer cases unnoticed.
+assert len(seen) == 8 and min(seen.values()) >= 10, seen
 
 large = random_course(6, most_assignments=60, most_drops=15)
 large["categories"].append({"name": "Exam", "weight": 50, "assignments": [{"name": "Final", "points": 200}]})
