@@ -50,6 +50,30 @@ test "a name can't forge a line of the statement" with scenarios {
   })
 }
 
+test "nor can a name in the course" with scenarios {
+  with_example(() => {
+    name = each("Physics 101", "Homework", "Motion", "Final", "C", "B")
+    write_file("course.json", example_course.replace("\"{name}\"", `"x\ny\u001b"`))
+    if name is "Motion" | "Final" {
+      write_file("scores.csv", example_scores.replace(name, "\"x\ny\u{1b}\""))
+    }
+
+    output = run_command("course.json scores.csv").stdout
+    expect output.contains("x\u{fffd}y\u{fffd}") and not output.contains("\u{1b}")
+    expect output.lines().size == example_statements.lines().size
+  })
+}
+
+test "a mistake in another student's row stops --student too" with scenarios {
+  with_example(() => {
+    write_file("scores.csv", header + "Ann,1,1,1,1,1,1,1,\nBo,1,B+,1,1,1,1,1,")
+    expect run_command("--student Ann course.json scores.csv") == CommandResult {
+      exit_code: 1,
+      stderr: "gradebook: scores.csv: line 3: the score for Motion is \"B+\", and not excused or 0 to 1000000 with up to 2 decimal places\n",
+    }
+  })
+}
+
 test "a mistake in either file is named, and nothing is printed" with scenarios {
   with_example(() => {
     expect run_with_row("Ann,1,1,1,1,1,1,1,\nBo,1,,1,1,1,1,1,") == CommandResult {
@@ -78,4 +102,5 @@ test "no statement is made from drops that fail their check" {
   students = sheet.read(header + "Ann,2,50,90,45,17,18,70,", course)
   Search.best_drops.answer_next([0])
   expect statement_text(students[0], course) fails Failure { fault: :wrong_drops, .. }
+  expect Fault.wrong_drops.exit_code == 4
 }

@@ -55,6 +55,24 @@ test "the remaining exam may be blank, or have no column" {
   expect marks("Name,Étude,Mural\nAnn,1,2")[2] == :pending
 }
 
+test "nothing may be blank if the course has no remaining exam" {
+  course = Course.read(rules.replace(`"remaining_exam": "Final",`, ""))
+  expect read(header + "Ann,1,2,", course) fails SheetError {
+    line: 2,
+    problem: :blank_score("Final"),
+  }
+
+  expect read("Name,Étude,Mural\n", course) fails SheetError {
+    line: 1,
+    problem: :missing_column("Final"),
+  }
+}
+
+test "the remaining exam's name is matched like any other" {
+  course = Course.read(rules.replace(`_exam": "Final"`, `_exam": " FINAL"`))
+  expect marks_of(read(header + "Ann,1,2,", course)[0])[2] == :pending
+}
+
 test "empty rows are skipped" {
   expect students(header + ",,,\n\nAnn,1,2,3\n,,,\n").size == 1
   expect students(header).is_empty()
