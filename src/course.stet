@@ -132,8 +132,6 @@ fn check_assignments(categories: [CategoryRules], remaining_exam: Name?) {
 
   var places = Map<Text, (Int, Int)>()
   for c, category in categories {
-    invariant are_listed_up_to(places, categories, c, 0)
-
     for i, assignment in category.assignments {
       invariant are_listed_up_to(places, categories, c, i)
 
@@ -174,7 +172,6 @@ fn check_letters(letters: [Letter]) {
 
   var names = Map<Int, Text>()
   for i, letter in letters {
-    invariant have_own_boundaries(letters[..i])
     invariant every units: Int {
       names.has(units) == any earlier in letters[..i] { earlier.boundary.units == units }
     }

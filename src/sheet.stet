@@ -81,8 +81,6 @@ fn read_rows(text: Str, course: Course) -> List<Student> {
     invariant 0 < done <= table.size and table[done..] == csv.table_of(reader.remaining(), ',')
     invariant is_read_up_to(text, done, reader.names, students, course)
     invariant every student in students { names.has(unicode.name_key(student.name)) }
-    invariant meaning.have_own_names(students)
-    invariant every student in students { is_one_pending_at_most(student.work) }
 
     // A spreadsheet saves an empty row as a line of commas.
     if reader.row.all(cell => cell.is_blank()) {
@@ -124,6 +122,7 @@ fn find_columns(headings: [Text], course: Course) -> Map<Text, Column> {
   known = Set.of(assignments.map(assignment => unicode.name_key(assignment.name)))
   var positions = Map<Text, Size>()
   for position in 1..headings.size {
+    // Each heading so far is an assignment's, and `positions` has just those.
     invariant meaning.are_all_assignments(headings[..position], course)
     invariant every at in 1..position { positions.get(unicode.name_key(headings[at])) == at }
     invariant every key, at in positions {

@@ -50,6 +50,7 @@ pub fn score_needed(so_far: Grade, exam: Place, boundary: Boundary) -> Points? {
     // `enough` always earns the letter.
     invariant earns_from(so_far.work(), exam, enough.units, boundary)
 
+    // It starts at full marks, and only moves to whole numbers.
     invariant enough.units % 100 == 0 or enough == full_marks(so_far.work(), exam)
 
     // Every whole number below `untried` is too little.

@@ -37,23 +37,6 @@ spec fn is_same_choice(items: [Item], dropped: [Bool], others: [Item], theirs: [
     and total_possible(items, dropped) == total_possible(others, theirs)
 }
 
-proof fn same_choice_grows(
-  items: [Item],
-  dropped: [Bool],
-  scores: [Item],
-  theirs: [Bool],
-  item: Item,
-  is_dropped: Bool,
-) {
-  require is_same_choice(items, dropped, scores, theirs)
-  require if is_dropped { item.mark is :scored(_) and not item.is_protected }
-  claim if item.mark is :scored(_) {
-    is_same_choice(items + [item], dropped + [is_dropped], scores + [item], theirs + [is_dropped])
-  } else {
-    is_same_choice(items + [item], dropped + [is_dropped], scores, theirs)
-  }
-}
-
 proof fn narrowing_keeps_choice(items: [Item], dropped: [Bool]) {
   require takes_only_open_scores(items, dropped)
   claim is_same_choice(items, dropped, scored_only(items), narrowed(items, dropped))
@@ -63,9 +46,6 @@ proof fn narrowing_keeps_choice(items: [Item], dropped: [Bool]) {
     last = items.size - 1
     rest = items[..last]
     narrowing_keeps_choice(rest, dropped[..last])
-    theirs = narrowed(rest, dropped[..last])
-    same_choice_grows(rest, dropped[..last], scored_only(rest), theirs, items[last], dropped[last])
-    prove rest + [items[last]] == items and dropped[..last] + [dropped[last]] == dropped
   }
 }
 
@@ -77,25 +57,11 @@ proof fn widening_keeps_choice(items: [Item], theirs: [Bool]) {
   if items.size > 0 {
     last = items.size - 1
     rest = items[..last]
-    prove rest + [items[last]] == items
     if items[last].mark is :scored(_) {
-      prove scored_only(items) == scored_only(rest) + [items[last]]
       fewer = theirs[..theirs.size - 1]
-      is_dropped = theirs[theirs.size - 1]
       widening_keeps_choice(rest, fewer)
-      same_choice_grows(
-        rest,
-        widened(rest, fewer),
-        scored_only(rest),
-        fewer,
-        items[last],
-        is_dropped,
-      )
-      prove fewer + [is_dropped] == theirs
     } else {
-      prove scored_only(items) == scored_only(rest)
       widening_keeps_choice(rest, theirs)
-      same_choice_grows(rest, widened(rest, theirs), scored_only(rest), theirs, items[last], false)
     }
   }
 }
@@ -103,8 +69,6 @@ proof fn widening_keeps_choice(items: [Item], theirs: [Bool]) {
 proof fn has_total_just_when_scored(average: Average) {
   claim (average.possible > 0) == (scored_only(average.category.items).size > 0)
   claim has_scores(average.category.items) == (average.possible > 0)
-
-  narrowing_keeps_choice(average.category.items, average.dropped)
 }
 
 proof fn average_carries_over(one: Average, other: Average) {

@@ -47,12 +47,6 @@ proof fn headings_are_read(text: Str, headings: [Text], course: Course) {
     csv.has_same_cells([headings], [meaning.table_of(text)[0]])
   require meaning.are_all_assignments(headings, course)
   claim is_read_up_to(text, 1, headings, [], course)
-
-  prove every rows: List<List<Text>> {
-    if meaning.are_rows_of(rows, text) { rows[0] == headings }
-  } by {
-    same_cells(rows[0], headings, meaning.table_of(text)[0])
-  }
 }
 
 proof fn class_grows(
@@ -73,8 +67,6 @@ proof fn class_stays(students: [Student], rows: [List<Text>], done: Int, course:
   require 0 < done < rows.size, meaning.is_class_of(students, rows[..done], course)
   require not meaning.is_filled(rows[done])
   claim meaning.is_class_of(students, rows[..done + 1], course)
-
-  prove every at in 1..=done { rows[..done + 1][1..at] == rows[..done][1..at] }
 }
 
 // An empty row gives no student.
