@@ -17,13 +17,15 @@ SPEC.md is silent on these. Each has the answer that the program gives today.
 1. No other choice of drops that I'm allowed would give me a higher average.
 2. A protected assignment is never dropped, and I never get more drops than the allowance.
 3. Raising one of my scores never lowers my grade.
-4. Work that I was excused from never counts as zero.
+4. Work that I was excused from never counts as zero. My grade is as if it had never been set.
 5. My letter is the highest one whose boundary my exact grade reaches.
 6. If I get the exam score that my statement names, I get that letter. With one point less, I don't.
+7. My grade comes from my own row, with each score under its own assignment and the course's rules.
+8. Only the remaining exam can be still to come.
 
 ## Other rules that a user would notice
-- A score is dropped only if it's below the average that's left. Of two that fall equally short, the
-  one that the course lists first goes.
+- A score is dropped only if it's below the average that's left. Of two that fall short of it by the
+  same number of points, the one that the course lists first goes.
 - The remaining exam can be dropped like any other score, unless it's protected.
 - A student whose exam is scored or excused gets a final grade, and no targets.
 - A student with no scores in any weighted category has no grade. While the exam is to come, every

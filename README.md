@@ -64,22 +64,44 @@ The exit code is 1 for a mistake in a file or an unknown student, 2 for a wrong 
 file that can't be read, 3 if output was lost, and 4 if the search's answer failed its check.
 
 ## What's proved
-Python finds the drops (src/search.py), and nothing is proved about it. Its answer is **checked on
-every call**, and the command stops without a statement if that fails. The check is proved to pass
-only drops that:
+**Reading the files.** Whenever both are accepted, it's proved that:
+- The course is what its JSON says. One letter begins at 0, no two share a boundary, no two
+  assignments share a name, and the remaining exam is one of them.
+- Each row that isn't empty gives one student, in order, and no two share a name.
+- A student's work has the course's weights, allowances, points and protections. Each mark comes from
+  that student's row and that assignment's column, and an excused cell is excused. Every column after
+  the first is some assignment's.
+- Only the remaining exam can be still to come, so nothing else is once it's been taken.
+- `--student` chooses the student with that name, and nobody else.
+
+These rest on Stet's libraries for what JSON, CSV and a number mean, and for when two names match.
+
+**The drops.** Python finds them (src/search.py), and nothing is proved about it. Its answer is
+**checked on every call**, and the command stops without a statement if that fails. The check is
+proved to pass only drops that:
 - give as high an average as any other choice that's allowed
-- take no protected work, keep to the allowance, and leave at least one score.
+- take no protected work, keep to the allowance, and leave at least one score
+- take only scores below the average that's left, and the first of two that fall equally short.
 
-For every statement that is made, it's proved that:
-- The grade is the exact weighted mean of those averages, rounded down to two places, and the letter
-  is the highest one that it reaches.
+**The statement.** For every one that is made, it's proved that:
+- It's made from a student who was read, and by the course's letters.
+- The grade is the exact weighted mean of those averages, rounded down to two places. Every grade
+  has a letter, which is the highest one that it reaches.
 - Raising scores never lowers the grade.
-- Excused work never counts as zero. It's in neither total, and a student with at least some
-  percentage on everything that was scored has at least that grade.
-- While the exam is to come, each higher letter has a target or is out of reach. The target, or any
-  score above it, earns that letter or a better one. One point less, or any score below that,
-  doesn't. "Out of reach" means that full marks don't.
+- Excused work never counts as zero. The grade is the same as if that work had never been set, and a
+  student with at least some percentage on everything that was scored has at least that grade.
+- While the exam is to come, each higher letter, nearest first, has a target or is out of reach. The
+  target, or any score above it, earns that letter or a better one. One point less, or any score
+  below that, doesn't. The target is a whole number or full marks, and no lower whole number is
+  enough. "Out of reach" means that full marks aren't.
 
-**Only tested:** that Python's answers do pass the check, reading the two files, choosing a student,
-and writing the statement as text. The tests compare grades and targets with a model that tries every
-choice of drops, and test/classes.py does the same with the built program's output.
+The proofs start at the two files' text, and stop at a statement's numbers, before they're written
+out. They don't say that a run succeeds, or that it can't panic.
+
+**Only tested:**
+- that valid files are accepted, that the other mistakes in them are refused, and the messages
+- that Python's answers do pass the check
+- opening the right files, writing each chosen student's statement as text, and the exit codes.
+
+The tests compare drops, grades and targets with a model that tries every choice of drops.
+test/classes.py does the same for every word that the built program prints for random classes.
