@@ -45,6 +45,12 @@ test "names have to be there, and to differ" {
   expect problem_after(`"B": 80`, `"A": 80`) == `"letters.*, line 34": appears twice`
 }
 
+test "a letter can't have two boundaries, however it's typed" {
+  expect problem_after(`"B": 80`, `"C ": 80`) == "the name C is used twice"
+  expect problem_after(`"B": 80`, `"a": 80`) == "the name a is used twice"
+  expect problem_after(`"B": 80`, `"A-": 80`) == "nothing"
+}
+
 test "the remaining exam has to be an assignment" {
   expect problem_after(`_exam": "Final"`, `_exam": "Finale"`)
     == "the remaining exam, Finale, isn't one of the assignments"
