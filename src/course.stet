@@ -33,12 +33,19 @@ pub type Course {
   // Every grade has just one letter.
   claim begins_at_zero(@letters) and have_own_boundaries(@letters)
 
+  // And a letter has just one boundary, so a score below its target can't earn its namesake.
+  claim are_distinct_names(@letters.map(letter => letter.name))
+
   // A name can only mean one assignment, so a column or the remaining exam can't stand for two.
   claim have_own_names(@categories)
   claim if @remaining_exam is some(exam) { has_assignment(@categories, exam) }
 
 pub spec fn is_same_name(one: Str, other: Str) -> Bool {
   unicode.name_key(one) == unicode.name_key(other)
+}
+
+spec fn are_distinct_names(names: [Text]) -> Bool {
+  every i in 0..names.size, j in 0..i { not is_same_name(names[i], names[j]) }
 }
 
 spec fn have_own_names(categories: [CategoryRules]) -> Bool {
