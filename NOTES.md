@@ -31,8 +31,8 @@ SPEC.md is silent on these. Each has the answer that the program gives today.
 - A student with no scores in any weighted category has no grade. While the exam is to come, every
   letter then counts as higher.
 - An assignment is worth more than 0 points. A category may have a weight of 0, but not all may.
-- Names are matched without regard to case or the spaces around them. Two students, assignments or
-  categories with the same name are refused, as are two letters with the same boundary.
+- Names are matched without regard to case or the spaces around them. Two students, assignments,
+  categories or letters with the same name are refused, as are two letters with the same boundary.
 - An unknown field in the course, or an unknown column in the scores, is refused.
 - The first mistake in either file stops the run, and no statement is printed.
 - Statements come in the order of the rows, and empty rows are skipped.

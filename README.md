@@ -65,8 +65,8 @@ file that can't be read, 3 if output was lost, and 4 if the search's answer fail
 
 ## What's proved
 **Reading the files.** Whenever both are accepted, it's proved that:
-- The course is what its JSON says. One letter begins at 0, no two share a boundary, no two
-  assignments share a name, and the remaining exam is one of them.
+- The course is what its JSON says. One letter begins at 0, no two share a name or a boundary, no
+  two assignments share a name, and the remaining exam is one of them.
 - Each row that isn't empty gives one student, in order, and no two share a name.
 - A student's work has the course's weights, allowances, points and protections. Each mark comes from
   that student's row and that assignment's column, and an excused cell is excused. Every column after

@@ -92,8 +92,9 @@ pub fn Course.read(source: [u8]) -> Course {
 
   file = json.decode_strict<CourseFile>(source) catch e { fail CourseError.malformed(e) }
   letters = file.letters.map((name, boundary) => Letter { name, boundary })
-  check_categories(file.categories)
+  check_names(file.categories.map(category => category.name))
   check_assignments(file.categories, file.remaining_exam)
+  check_names(letters.map(letter => letter.name))
   check_letters(letters)
   Course {
     name: file.name,
@@ -124,12 +125,16 @@ pub fn Course.is_remaining_exam(self, assignment: Assignment) -> Bool {
   @remaining_exam is some(exam) and unicode.name_key(exam) == unicode.name_key(assignment.name)
 }
 
-fn check_categories(categories: [CategoryRules]) {
+fn check_names(names: [Text]) {
+  claim succeeds == are_distinct_names(names)
+
   var seen = Set<Text>()
-  for category in categories {
-    if not seen.add(unicode.name_key(category.name)) {
-      fail CourseError.repeated_name(category.name)
+  for i, name in names {
+    invariant every key: Text {
+      seen.has(key) == any earlier in names[..i] { unicode.name_key(earlier) == key }
     }
+
+    if not seen.add(unicode.name_key(name)) { fail CourseError.repeated_name(name) }
   }
 }
 
