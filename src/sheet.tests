@@ -100,6 +100,13 @@ test "the columns have to be the course's assignments" {
   expect problem("Name,Étude,Final\n") == "line 1: there's no column for Mural"
 }
 
+test "an assignment's scores aren't taken for the students' names" {
+  expect problem("Final,Étude,Mural\n80,1,2")
+    == "line 1: the first column is for the students' names, and not for Final"
+  expect problem("mural,Étude,Final\n2,1,80")
+    == "line 1: the first column is for the students' names, and not for mural"
+}
+
 test "a student has just one row, with a cell for each column" {
   expect problem(header + "Ann,1,2,3\nBo,1,2,3\nANN,1,2,3") == "line 4: there are two rows for ANN"
   expect students(header + "Ann,1,2") fails SheetError {
