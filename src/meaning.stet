@@ -18,7 +18,7 @@ pub spec fn table_of(text: Str) -> List<List<List<u8>>> {
 // student, in order.
 pub spec fn is_class_of(students: [Student], rows: [List<Text>], course: Course) -> Bool {
   rows.size > 0
-    and are_all_assignments(rows[0], course)
+    and are_headings_of(rows[0], course)
     and students.size == filled_count(rows[1..])
     and every at in 1..rows.size {
       if is_filled(rows[at]) {
@@ -81,9 +81,10 @@ pub spec fn says(cell: Str, mark: Mark) -> Bool {
   mark is :scored(points) and Number.read(cell) is some(number) and number == points
 }
 
-// No column's scores are left out of the grades.
-pub spec fn are_all_assignments(headings: [Text], course: Course) -> Bool {
-  every at in 1..headings.size { has_assignment(course.categories, headings[at]) }
+// No column's scores are left out of the grades. The first column has the names, so it's no
+// assignment's, and every other is.
+pub spec fn are_headings_of(headings: [Text], course: Course) -> Bool {
+  every at, heading in headings { has_assignment(course.categories, heading) == (at > 0) }
 }
 
 pub spec fn have_own_names(students: [Student]) -> Bool {

@@ -114,7 +114,7 @@ data Column { position: Size?, may_be_pending: Bool }
 fn find_columns(headings: [Text], course: Course) -> Map<Text, Column> {
   claim if succeeds { are_columns_of(result, headings, course) }
   claim if succeeds {
-    headings.size > 0 and meaning.are_all_assignments(headings, course)
+    headings.size > 0 and meaning.are_headings_of(headings, course)
   }
 
   if headings.is_empty() { fail Problem.no_header }
@@ -123,7 +123,7 @@ fn find_columns(headings: [Text], course: Course) -> Map<Text, Column> {
   var positions = Map<Text, Size>()
   for position in 1..headings.size {
     // Each heading so far is an assignment's, and `positions` has just those.
-    invariant meaning.are_all_assignments(headings[..position], course)
+    invariant meaning.are_headings_of(headings[..position], course)
     invariant every at in 1..position { positions.get(unicode.name_key(headings[at])) == at }
     invariant every key, at in positions {
       1 <= at < position and unicode.name_key(headings[at]) == key

@@ -45,7 +45,7 @@ spec fn is_read_up_to(
 proof fn headings_are_read(text: Str, headings: [Text], course: Course) {
   require meaning.table_of(text).size > 0,
     csv.has_same_cells([headings], [meaning.table_of(text)[0]])
-  require meaning.are_all_assignments(headings, course)
+  require meaning.are_headings_of(headings, course)
   claim is_read_up_to(text, 1, headings, [], course)
 }
 
