@@ -34,5 +34,6 @@ SPEC.md is silent on these. Each has the answer that the program gives today.
 - Names are matched without regard to case or the spaces around them. Two students, assignments,
   categories or letters with the same name are refused, as are two letters with the same boundary.
 - An unknown field in the course, or an unknown column in the scores, is refused.
+- The column of students' names may have any heading but an assignment's name.
 - The first mistake in either file stops the run, and no statement is printed.
 - Statements come in the order of the rows, and empty rows are skipped.

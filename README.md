@@ -69,8 +69,8 @@ file that can't be read, 3 if output was lost, and 4 if the search's answer fail
   two assignments share a name, and the remaining exam is one of them.
 - Each row that isn't empty gives one student, in order, and no two share a name.
 - A student's work has the course's weights, allowances, points and protections. Each mark comes from
-  that student's row and that assignment's column, and an excused cell is excused. Every column after
-  the first is some assignment's.
+  that student's row and that assignment's column, and an excused cell is excused. The first column
+  isn't an assignment's, and every other is.
 - Only the remaining exam can be still to come, so nothing else is once it's been taken.
 - `--student` chooses the student with that name, and nobody else.
 

@@ -13,6 +13,7 @@ pub data SheetError { line: Size, problem: Problem }
 pub type Problem =
   | malformed(csv.ErrorKind)
   | no_header
+  | scores_for_names(assignment: Text)
   | blank_heading(column: Int)
   | unknown_column(Text)
   | repeated_column(Text)
@@ -30,6 +31,7 @@ fn describe(problem: Problem) -> LogLine {
   match problem {
     :malformed(kind) => "{kind.message()}"
     :no_header => "there are no headings"
+    :scores_for_names(name) => "the first column is for the students' names, and not for {name}"
     :blank_heading(column) => "column {column} has no heading"
     :unknown_column(name) => "the course has no assignment named {name}"
     :repeated_column(name) => "there are two columns for {name}"
@@ -120,9 +122,11 @@ fn find_columns(headings: [Text], course: Course) -> Map<Text, Column> {
   if headings.is_empty() { fail Problem.no_header }
   assignments = course.assignments()
   known = Set.of(assignments.map(assignment => unicode.name_key(assignment.name)))
+  if known.has(unicode.name_key(headings[0])) { fail Problem.scores_for_names(headings[0]) }
+
   var positions = Map<Text, Size>()
   for position in 1..headings.size {
-    // Each heading so far is an assignment's, and `positions` has just those.
+    // The headings so far are right, and `positions` has just the assignments among them.
     invariant meaning.are_headings_of(headings[..position], course)
     invariant every at in 1..position { positions.get(unicode.name_key(headings[at])) == at }
     invariant every key, at in positions {
