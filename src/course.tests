@@ -45,6 +45,13 @@ test "names have to be there, and to differ" {
   expect problem_after(`"B": 80`, `"A": 80`) == `"letters.*, line 34": appears twice`
 }
 
+test "a name that can't be seen is blank" {
+  name = each("\u{a0}", "\u{200b}", " \u{feff}\u{2060}")
+  expect problem_after("Motion", name) == `"categories[0].assignments[1].name": can't be blank`
+  expect problem_after(`"B"`, "\"{name}\"") == problem_after(`"B"`, `" "`)
+  expect problem_after(`"B"`, `" "`).ends_with("can't be blank")
+}
+
 test "a letter can't have two boundaries, however it's typed" {
   expect problem_after(`"B": 80`, `"C ": 80`) == "the name C is used twice"
   expect problem_after(`"B": 80`, `"a": 80`) == "the name a is used twice"

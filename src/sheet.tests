@@ -84,6 +84,11 @@ test "any other blank is refused" {
   expect problem(header + " ,1,2,3") == "line 2: the student has no name"
 }
 
+test "a name that can't be seen is no name" {
+  name = each("\u{a0}", "\u{200b}", " \u{feff}\u{2060}")
+  expect problem(header + "{name},1,2,3") == "line 2: the student has no name"
+}
+
 test "a score that's out of range, or would be rounded, is refused" {
   cell = each("-1", "1000000.01", "7.125", "99999999999999999999", "80%", "B+", "1/2")
   expect students(header + "Ann,1,{cell},3") fails SheetError {
