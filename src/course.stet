@@ -4,7 +4,7 @@ import unicode
 import ./letters { Boundary, Letter, begins_at_zero, have_own_boundaries }
 import ./work { Possible, Weight }
 
-pub type Name = Text where not unicode.trim(it).is_empty(), "can't be blank"
+pub type Name = Text where not it.is_blank(), "can't be blank"
 
 pub data Assignment { name: Name, points: Possible, protected: Bool = false }
 

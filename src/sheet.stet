@@ -167,7 +167,7 @@ fn read_student(
   claim if succeeds { meaning.is_student_of(result, row, headings, course) }
 
   name = unicode.trim(row[0])
-  if name.is_empty() { fail Problem.no_name }
+  if name.is_blank() { fail Problem.no_name }
 
   work = course.categories.map(rules => Category {
     name: rules.name,
