@@ -78,6 +78,17 @@ test "empty rows are skipped" {
   expect students(header).is_empty()
 }
 
+test "an empty row may be above the headings, or of another width" {
+  expect students(",,,\n" + header + "Ann,1,2,3\n").size == 1
+  expect students(header + "Ann,1,2,3\n \n,\n,,,,,\n").size == 1
+}
+
+test "empty rows still count toward a mistake's line" {
+  expect problem(",,,\n\nName,Étude\n") == "line 3: there's no column for Mural"
+  expect problem(",,,\n" + header + " \nAnn,1,2\n")
+    == "line 4: a row has a different number of cells than the header"
+}
+
 test "any other blank is refused" {
   expect problem(header + "Ann,1,,3")
     == "line 2: the score for Mural is blank, so write a number or excused"
