@@ -164,3 +164,18 @@ test "any valid sheet reads back, whatever the order of its columns" (
 
   expect students(text).map(student => (student.name, marks_of(student))) == expected
 }
+
+data EmptyRow { place: u8, cells: FewCells }
+type Spaces = Int where 0 <= it <= 2
+type FewCells = List<Spaces> where it.size <= 6
+
+test "empty rows make no difference, whatever their place and shape" (empty_rows: List<EmptyRow>) {
+  var lines: List<Text> = [header, "Ann,1,2,3\n", "Bo,ex,5,\n"]
+  expected = students(lines.join(""))
+  for row in empty_rows {
+    cells = row.cells.map(spaces => " ".repeat(spaces))
+    lines.insert(Int(row.place) % (lines.size + 1), cells.join(",") + "\n")
+  }
+
+  expect students(lines.join("")) == expected
+}
