@@ -36,4 +36,5 @@ SPEC.md is silent on these. Each has the answer that the program gives today.
 - An unknown field in the course, or an unknown column in the scores, is refused.
 - The column of students' names may have any heading but an assignment's name.
 - The first mistake in either file stops the run, and no statement is printed.
-- Statements come in the order of the rows, and empty rows are skipped.
+- Statements come in the order of the rows. Empty rows are skipped, even above the headings, however
+  many cells they have.

@@ -67,7 +67,8 @@ file that can't be read, 3 if output was lost, and 4 if the search's answer fail
 **Reading the files.** Whenever both are accepted, it's proved that:
 - The course is what its JSON says. One letter begins at 0, no two share a name or a boundary, no
   two assignments share a name, and the remaining exam is one of them.
-- Each row that isn't empty gives one student, in order, and no two share a name.
+- Empty rows are skipped. The first row that's left has the headings, and each of the others gives
+  one student, in order. No two share a name.
 - A student's work has the course's weights, allowances, points and protections. Each mark comes from
   that student's row and that assignment's column, and an excused cell is excused. The first column
   isn't an assignment's, and every other is.

@@ -5,34 +5,27 @@ import unicode
 import ./course { Assignment, Course, has_assignment, is_same_name }
 import ./work { Item, Mark, Number, Student }
 
-// The rows are the text's, as RFC 4180 divides it.
+// The rows are the text's, as RFC 4180 divides it, without the empty ones.
 pub spec fn are_rows_of(rows: [List<Text>], text: Str) -> Bool {
   csv.has_same_cells(rows, table_of(text))
 }
 
-pub spec fn table_of(text: Str) -> List<List<List<u8>>> {
-  csv.table_of(csv.without_bom(text, true), ',')
+pub spec fn table_of(text: Str) -> [List<List<u8>>] { filled_rows(csv.without_bom(text, true)) }
+
+pub spec fn filled_rows(text: [u8]) -> [List<List<u8>>] {
+  csv.table_of(text, ',').filter(row => is_filled(row))
 }
 
-// **Each score is its own student's.** After the headings, each row that isn't empty gives one
-// student, in order.
+pub spec fn is_filled(row: [List<u8>]) -> Bool {
+  any cell in row, char in utf8_chars(cell) { not is_blank_char(char) }
+}
+
+// **Each score is its own student's.** After the headings, each row gives one student, in order.
 pub spec fn is_class_of(students: [Student], rows: [List<Text>], course: Course) -> Bool {
-  rows.size > 0
+  rows.size == students.size + 1
     and are_headings_of(rows[0], course)
-    and students.size == filled_count(rows[1..])
-    and every at in 1..rows.size {
-      if is_filled(rows[at]) {
-        students.get(filled_count(rows[1..at])) is some(student)
-          and is_student_of(student, rows[at], rows[0], course)
-      }
-    }
+    and every at, student in students { is_student_of(student, rows[at + 1], rows[0], course) }
 }
-
-pub spec fn is_filled(row: [Text]) -> Bool {
-  any cell in row { not cell.is_blank() }
-}
-
-pub spec fn filled_count(rows: [List<Text>]) -> Int { rows.count(row => is_filled(row)) }
 
 // The name is the row's, and the work is the course's, with the row's marks.
 pub spec fn is_student_of(student: Student, row: [Text], headings: [Text], course: Course) -> Bool {

@@ -69,29 +69,26 @@ fn read_rows(text: Str, course: Course) -> List<Student> {
     every student in result { is_one_pending_at_most(student.work) }
   }
 
-  var reader = csv.named_reader(text, ','), students = List<Student>(), names = Set<Text>()
-  columns = find_columns(reader.names, course) catch problem {
+  var reader = csv.reader(text, ','), students = List<Student>(), names = Set<Text>()
+  if not next_filled_row(edit reader) { fail SheetError { line: 1, problem: :no_header } }
+  headings = reader.row
+  columns = find_columns(headings, course) catch problem {
     fail SheetError { line: reader.line, problem }
   }
 
   spec table = meaning.table_of(text)
-  spec var done = 1
-  proof csv.table_splits_at_first_record(reader.names, csv.without_bom(text, true), ',')
-  proof headings_are_read(text, reader.names, course)
-  while reader.next() {
+  while next_filled_row(edit reader) {
     invariant reader.separator_byte() == ',' and not reader.is_exact()
-    invariant 0 < done <= table.size and table[done..] == csv.table_of(reader.remaining(), ',')
-    invariant is_read_up_to(text, done, reader.names, students, course)
+    invariant students.size < table.size
+      and table[students.size + 1..] == meaning.filled_rows(reader.remaining())
+    invariant is_read_so_far(text, headings, students, course)
     invariant every student in students { names.has(unicode.name_key(student.name)) }
 
-    // A spreadsheet saves an empty row as a line of commas.
-    if reader.row.all(cell => cell.is_blank()) {
-      proof row_is_read(text, done, reader.names, students, course, reader.row, none)
-      spec done += 1
-      continue
+    if reader.row.size != headings.size {
+      fail SheetError { line: reader.line, problem: :malformed(:wrong_cell_count) }
     }
 
-    student = read_student(reader.row, reader.names, columns, course) catch problem {
+    student = read_student(reader.row, headings, columns, course) catch problem {
       fail SheetError { line: reader.line, problem }
     }
 
@@ -99,13 +96,33 @@ fn read_rows(text: Str, course: Course) -> List<Student> {
       fail SheetError { line: reader.line, problem: :repeated_student(student.name) }
     }
 
-    proof only_the_exam_is_pending(student, reader.row, reader.names, course)
-    proof row_is_read(text, done, reader.names, students, course, reader.row, student)
-    spec done += 1
+    proof only_the_exam_is_pending(student, reader.row, headings, course)
+    proof row_is_read(text, headings, students, course, reader.row, student)
     students.push(student)
   }
 
   students
+}
+
+// Like `reader.next()`, but it skips empty rows, which a spreadsheet saves as lines of commas.
+fn next_filled_row(edit reader: csv.Reader) -> Bool {
+  proved require reader.separator_byte() == ',' and not reader.is_exact()
+  spec rows = meaning.filled_rows((old reader).remaining())
+  claim reader.separator_byte() == ',' and not reader.is_exact()
+  claim if succeeds { result == (rows.size > 0) }
+  claim if succeeds and result {
+    csv.has_same_cells([reader.row], [rows[0]])
+      and meaning.filled_rows(reader.remaining()) == rows[1..]
+  }
+
+  while reader.next() {
+    invariant reader.separator_byte() == ',' and not reader.is_exact()
+    invariant meaning.filled_rows(reader.remaining()) == rows
+
+    if not reader.row.all(cell => cell.is_blank()) { return true }
+  }
+
+  false
 }
 
 // Where an assignment's scores are. Only the remaining exam can be without a position.
@@ -114,12 +131,10 @@ data Column { position: Size?, may_be_pending: Bool }
 // Returns each assignment's column, by the name that the course gives it. A column that the course
 // doesn't know is refused, since its scores would otherwise be left out of every grade.
 fn find_columns(headings: [Text], course: Course) -> Map<Text, Column> {
+  proved require headings.size > 0
   claim if succeeds { are_columns_of(result, headings, course) }
-  claim if succeeds {
-    headings.size > 0 and meaning.are_headings_of(headings, course)
-  }
+  claim if succeeds { meaning.are_headings_of(headings, course) }
 
-  if headings.is_empty() { fail Problem.no_header }
   assignments = course.assignments()
   known = Set.of(assignments.map(assignment => unicode.name_key(assignment.name)))
   if known.has(unicode.name_key(headings[0])) { fail Problem.scores_for_names(headings[0]) }

@@ -109,10 +109,11 @@ test "a score that's out of range, or would be rounded, is refused" {
 }
 
 test "the columns have to be the course's assignments" {
-  expect problem("") == "line 1: there are no headings"
+  expect problem(each("", " \n,,\n")) == "line 1: there are no headings"
   expect problem("Name,Étude,Mural,,\n") == "line 1: column 4 has no heading"
   expect problem("Name,Étude,Mural,Finale\n") == "line 1: the course has no assignment named Finale"
   expect problem("Name,Étude,Mural,mural\n") == "line 1: there are two columns for mural"
+  expect problem("Name,Étude,Mural,Mural\n") == "line 1: there are two columns for Mural"
   expect problem("Name,Étude,Final\n") == "line 1: there's no column for Mural"
 }
 

@@ -25,88 +25,38 @@ proof fn same_cells(one: [Text], other: [Text], cells: List<List<u8>>) {
   claim one == other
 }
 
-// The first `done` rows have given these headings and students.
-spec fn is_read_up_to(
-  text: Str,
-  done: Int,
-  headings: [Text],
-  students: [Student],
-  course: Course,
-) -> Bool {
+// The first rows have given these headings and students.
+spec fn is_read_so_far(text: Str, headings: [Text], students: [Student], course: Course) -> Bool {
   every rows: List<List<Text>> {
     if meaning.are_rows_of(rows, text) {
-      0 < done <= rows.size
+      students.size < rows.size
         and rows[0] == headings
-        and meaning.is_class_of(students, rows[..done], course)
+        and meaning.is_class_of(students, rows[..students.size + 1], course)
     }
   }
 }
 
-proof fn headings_are_read(text: Str, headings: [Text], course: Course) {
-  require meaning.table_of(text).size > 0,
-    csv.has_same_cells([headings], [meaning.table_of(text)[0]])
-  require meaning.are_headings_of(headings, course)
-  claim is_read_up_to(text, 1, headings, [], course)
-}
-
-proof fn class_grows(
-  students: [Student],
-  rows: [List<Text>],
-  done: Int,
-  course: Course,
-  student: Student,
-) {
-  require 0 < done < rows.size, meaning.is_class_of(students, rows[..done], course)
-  require meaning.is_filled(rows[done]), meaning.is_student_of(student, rows[done], rows[0], course)
-  claim meaning.is_class_of(students + [student], rows[..done + 1], course)
-
-  prove every at in 1..=done { rows[..done + 1][1..at] == rows[..done][1..at] }
-}
-
-proof fn class_stays(students: [Student], rows: [List<Text>], done: Int, course: Course) {
-  require 0 < done < rows.size, meaning.is_class_of(students, rows[..done], course)
-  require not meaning.is_filled(rows[done])
-  claim meaning.is_class_of(students, rows[..done + 1], course)
-}
-
-// An empty row gives no student.
 proof fn row_is_read(
   text: Str,
-  done: Int,
   headings: [Text],
   students: [Student],
   course: Course,
   row: [Text],
-  found: Student?,
+  student: Student,
 ) {
-  require is_read_up_to(text, done, headings, students, course)
-  require 0 < done < meaning.table_of(text).size,
-    csv.has_same_cells([row], [meaning.table_of(text)[done]])
-  require meaning.is_filled(row) == (found is not none)
-  require if found is some(student) { meaning.is_student_of(student, row, headings, course) }
-  claim is_read_up_to(
-    text,
-    done + 1,
-    headings,
-    if found is some(student) { students + [student] } else { students },
-    course,
-  )
+  spec table = meaning.table_of(text)
+  spec at = students.size + 1
+
+  require is_read_so_far(text, headings, students, course)
+  require at < table.size, csv.has_same_cells([row], [table[at]])
+  require meaning.is_student_of(student, row, headings, course)
+
+  claim is_read_so_far(text, headings, students + [student], course)
 
   prove every rows: List<List<Text>> {
-    if meaning.are_rows_of(rows, text) {
-      meaning.is_class_of(
-        if found is some(student) { students + [student] } else { students },
-        rows[..done + 1],
-        course,
-      )
-    }
+    if meaning.are_rows_of(rows, text) { rows[at] == row }
   } by {
-    same_cells(rows[done], row, meaning.table_of(text)[done])
-    if found is some(student) {
-      class_grows(students, rows, done, course, student)
-    } else {
-      class_stays(students, rows, done, course)
-    }
+    same_cells(rows[at], row, table[at])
   }
 }
 
