@@ -73,7 +73,8 @@ file that can't be read, 3 if output was lost, and 4 if the search's answer fail
   that student's row and that assignment's column, and an excused cell is excused. The first column
   isn't an assignment's, and every other is.
 - Only the remaining exam can be still to come, so nothing else is once it's been taken.
-- `--student` chooses the student with that name, and nobody else.
+- A run that succeeds makes one statement for each student, in order. With `--student`, it makes one
+  for the student with that name, and for nobody else.
 
 These rest on Stet's libraries for what JSON, CSV and a number mean, and for when two names match.
 

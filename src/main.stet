@@ -35,13 +35,14 @@ fn read_file(file: cli.File) -> Text {
   io.read_text(file.path()) catch e { fail Failure { fault: :unreadable, message: "{e}" } }
 }
 
+// With a name, that student is asked for and nobody else is.
+spec fn asked_for(students: [Student], wanted: Text?) -> [Student] {
+  name = wanted else return students
+  students.filter(student => is_same_name(student.name, name))
+}
+
 fn chosen(take students: List<Student>, wanted: Text?) -> List<Student> {
-  // With a name, that student is chosen and nobody else is.
-  claim if succeeds {
-    result == (old students).filter(student => {
-      if wanted is some(name) { is_same_name(student.name, name) } else { true }
-    })
-  }
+  claim if succeeds { result == asked_for(old students, wanted) }
 
   name = wanted else return students
   students.retain(student => unicode.name_key(student.name) == unicode.name_key(name))
@@ -66,10 +67,19 @@ fn statement_text(student: Student, course: Course) -> Text {
 }
 
 fn run(options: Options) {
-  // A statement is only made for a student who was read with this course, and by its letters.
+  // Statements are made for the students who were asked for, in the order that they were read with
+  // this course, and by its letters.
   claim before Statement.of(student, letters) {
     any sheet.read(_, course) returned students {
-      students.has(student) and letters == course.letters
+      asked_for(students, options.student).get(Statement.of.calls.size) == student
+        and letters == course.letters
+    }
+  }
+
+  // None of them is left out.
+  claim if succeeds {
+    any sheet.read(_, _) returned students {
+      Statement.of.calls.size == asked_for(students, options.student).size
     }
   }
 
