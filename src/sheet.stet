@@ -83,6 +83,7 @@ fn read_rows(text: Str, course: Course) -> List<Student> {
       and table[students.size + 1..] == meaning.filled_rows(reader.remaining())
     invariant is_read_so_far(text, headings, students, course)
     invariant every student in students { names.has(unicode.name_key(student.name)) }
+    decreases reader.remaining().size
 
     if reader.row.size != headings.size {
       fail SheetError { line: reader.line, problem: :malformed(:wrong_cell_count) }
@@ -110,6 +111,7 @@ fn next_filled_row(edit reader: csv.Reader) -> Bool {
   spec rows = meaning.filled_rows((old reader).remaining())
   claim reader.separator_byte() == ',' and not reader.is_exact()
   claim if succeeds { result == (rows.size > 0) }
+  claim if succeeds and result { reader.remaining().size < (old reader).remaining().size }
   claim if succeeds and result {
     csv.has_same_cells([reader.row], [rows[0]])
       and meaning.filled_rows(reader.remaining()) == rows[1..]
@@ -118,6 +120,7 @@ fn next_filled_row(edit reader: csv.Reader) -> Bool {
   while reader.next() {
     invariant reader.separator_byte() == ',' and not reader.is_exact()
     invariant meaning.filled_rows(reader.remaining()) == rows
+    invariant reader.remaining().size <= (old reader).remaining().size
 
     if not reader.row.all(cell => cell.is_blank()) { return true }
   }
