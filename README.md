@@ -61,7 +61,9 @@ A target is the lowest whole number of points that earns the letter, or else ful
 for the best drops changing once the exam is in.
 
 The exit code is 1 for a mistake in a file or an unknown student, 2 for a wrong command line or a
-file that can't be read, 3 if output was lost, and 4 if the search's answer failed its check.
+file that can't be read as UTF-8 text, 3 if output was lost, and 4 if the search's answer failed its
+check. It's also 2 if Python can't start, and 101 if Python stops partway. No statement is printed
+then.
 
 ## What's proved
 **Reading the files.** Whenever both are accepted, it's proved that:

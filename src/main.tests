@@ -89,6 +89,18 @@ test "a mistake in either file is named, and nothing is printed" with scenarios 
   })
 }
 
+test "a file that isn't UTF-8 can't be read" with scenarios {
+  with_example(() => {
+    write_file("scores.csv", example_scores.replace("Wei", [0xe9]))
+    expect run_command("course.json scores.csv")
+      == CommandResult { exit_code: 2, stderr: "gradebook: \"scores.csv\": it isn't UTF-8 text\n" }
+  })
+}
+
+test "a sheet with no students prints nothing" with scenarios {
+  with_example(() => { expect run_with_row("") == CommandResult {} })
+}
+
 test "a missing file or argument" with scenarios {
   with_example(() => {
     expect run_command("course.json x")

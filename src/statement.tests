@@ -23,6 +23,12 @@ test "each higher letter has a goal" {
   expect statement(:scored(90), :pending).goals() == []
 }
 
+test "two letters share a target if one point crosses both boundaries" {
+  work = [category([item(:pending, 4)]), category([item(:scored(80), 100)])]
+  close = [Letter { name: "B+", boundary: 85 }] + scale
+  expect Statement.of(Student { name: "Ann", work }, close).goals() == [("B+", 4), ("A", 4)]
+}
+
 test "with no grade yet, every letter has one" {
   ann = statement(:excused, :pending)
   expect ann.letter is none and ann.goals() == [("F", 0), ("B", 80), ("A", 90)]
