@@ -105,7 +105,8 @@ out. They don't say that a run succeeds, or that it can't panic.
 **Only tested:**
 - that valid files are accepted, that the other mistakes in them are refused, and the messages
 - that Python's answers do pass the check
-- opening the right files, writing each chosen student's statement as text, and the exit codes.
+- reading the command line, opening the right files, writing each statement as text, and the exit
+  codes.
 
 The tests compare drops, grades and targets with a model that tries every choice of drops.
 test/classes.py does the same for every word that the built program prints for random classes.
