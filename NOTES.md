@@ -1,23 +1,5 @@
 # Notes
 
-## Open questions for the owner
-SPEC.md is silent on these. Each has the answer that the program gives today.
-
-- **Must every allowed drop be used?** No. Beside a protected assignment, a drop can lower the
-  average, so an allowance of 2 means "up to 2".
-- **Does excused work use up a drop?** No.
-- **Is a grade rounded before it gets its letter?** No, so 89.999% is below a boundary of 90. A
-  teacher who rounds can put the boundary at 89.5.
-- **What does the remaining exam count for until it's taken?** Nothing. It's left out of the grade
-  so far, like excused work.
-- **May a score be above its assignment's points?** Yes, as extra credit. That could hide a typing
-  mistake, so the statement points it out. But there's no cap, so 800 typed for 80 can give an A
-  without stopping the run. A target never counts on extra credit on the exam.
-- **What if a letter's target earns a higher letter too?** It's listed for both. On an exam of few
-  points, B and A may both need 4 of 4, which earns the A. The alternative is to leave out the B.
-- **Is a sheet with headings but no students a mistake?** No. Nothing is printed, and the exit code
-  is 0.
-
 ## Rules that must always hold
 1. No other choice of drops that I'm allowed would give me a higher average.
 2. A protected assignment is never dropped, and I never get more drops than the allowance.
@@ -28,8 +10,26 @@ SPEC.md is silent on these. Each has the answer that the program gives today.
    point less, I don't.
 7. My grade comes from my own row, with each score under its own assignment and the course's rules.
 8. Only the remaining exam can be still to come.
+9. No statement is made from a sheet that has a score above its assignment's limit, and no score is
+   ever cut down to fit. The limit is the assignment's `max_score`, or else twice its points.
+10. A limit only decides what's accepted. Files with at least one student and no score over its limit
+    give exactly the statements that they would if there were no limits.
+11. A run that reads the two files and exits with 0 has printed at least one statement.
 
 ## Other rules that a user would notice
+- An allowance of 2 means "up to 2", since beside a protected assignment a drop can lower the average.
+- Excused work uses no drop.
+- A grade isn't rounded before it gets its letter, so 89.999% is below a boundary of 90. A teacher
+  who rounds can put the boundary at 89.5.
+- The remaining exam is left out of the grade until it's taken, like excused work.
+- A target that earns a higher letter too is listed for both, so B and A may both need 4 of 4.
+- A score above the points, and within the limit, is marked "extra credit". A target never goes above
+  full marks, whatever the exam's limit.
+- A `max_score` of `null` is refused, like anything else that isn't a number.
+- A score above 1,000,000 is reported as out of range, and not as over its limit, since no
+  `max_score` could allow it.
+- A sheet with no students is a mistake, which is reported at the headings' line, and only if the
+  headings are right.
 - A score is dropped only if it's below the average that's left. Of two that fall short of it by the
   same number of points, the one that the course lists first goes.
 - The remaining exam can be dropped like any other score, unless it's protected.
