@@ -48,6 +48,7 @@ Dropping Ada's lowest percentage, the warm-up, would have left her homework at 7
 **The scores** are CSV in UTF-8, as in [example/scores.csv](example/scores.csv). The first column has
 the students' names, and there's one for each assignment. A cell is a number of points, or `excused`
 (`ex` for short). Write 0 for missing work. Only the remaining exam may be blank or have no column.
+A sheet with no students is a mistake.
 
 Numbers have up to two decimal places, and points and weights go up to 1,000,000.
 

@@ -97,8 +97,14 @@ test "a file that isn't UTF-8 can't be read" with scenarios {
   })
 }
 
-test "a sheet with no students prints nothing" with scenarios {
-  with_example(() => { expect run_with_row("") == CommandResult {} })
+test "a sheet with no students is a mistake, even with --student" with scenarios {
+  with_example(() => {
+    write_file("scores.csv", header + each("", ",,,,\n"))
+    expect run_command(each("", "--student Ada ") + "course.json scores.csv") == CommandResult {
+      exit_code: 1,
+      stderr: "gradebook: scores.csv: line 1: there are no students\n",
+    }
+  })
 }
 
 test "a missing file or argument" with scenarios {

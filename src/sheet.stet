@@ -18,6 +18,7 @@ pub type Problem =
   | unknown_column(Text)
   | repeated_column(Text)
   | missing_column(Text)
+  | no_students
   | no_name
   | repeated_student(Text)
   | blank_score(assignment: Text)
@@ -36,6 +37,7 @@ fn describe(problem: Problem) -> LogLine {
     :unknown_column(name) => "the course has no assignment named {name}"
     :repeated_column(name) => "there are two columns for {name}"
     :missing_column(name) => "there's no column for {name}"
+    :no_students => "there are no students"
     :no_name => "the student has no name"
     :repeated_student(name) => "there are two rows for {name}"
     :blank_score(name) => "the score for {name} is blank, so write a number or excused"
@@ -72,8 +74,9 @@ fn read_rows(text: Str, course: Course) -> List<Student> {
   var reader = csv.reader(text, ','), students = List<Student>(), names = Set<Text>()
   if not next_filled_row(edit reader) { fail SheetError { line: 1, problem: :no_header } }
   headings = reader.row
+  headings_line = reader.line
   columns = find_columns(headings, course) catch problem {
-    fail SheetError { line: reader.line, problem }
+    fail SheetError { line: headings_line, problem }
   }
 
   spec table = meaning.table_of(text)
@@ -100,6 +103,10 @@ fn read_rows(text: Str, course: Course) -> List<Student> {
     proof only_the_exam_is_pending(student, reader.row, headings, course)
     proof row_is_read(text, headings, students, course, reader.row, student)
     students.push(student)
+  }
+
+  if students.is_empty() {
+    fail SheetError { line: headings_line, problem: :no_students }
   }
 
   students

@@ -75,7 +75,12 @@ test "the remaining exam's name is matched like any other" {
 
 test "empty rows are skipped" {
   expect students(header + ",,,\n\nAnn,1,2,3\n,,,\n").size == 1
-  expect students(header).is_empty()
+}
+
+test "a sheet has to have a student" {
+  expect problem(header + each("", "\n", ",,,\n \n,\n")) == "line 1: there are no students"
+  expect problem(header.trim()) == "line 1: there are no students"
+  expect problem(",,,\n" + header) == "line 2: there are no students"
 }
 
 test "an empty row may be above the headings, or of another width" {
@@ -163,7 +168,11 @@ test "any valid sheet reads back, whatever the order of its columns" (
     expected.push(("Lee, {n}", written))
   }
 
-  expect students(text).map(student => (student.name, marks_of(student))) == expected
+  if drawn.is_empty() {
+    expect students(text) fails SheetError { line: 1, problem: :no_students }
+  } else {
+    expect students(text).map(student => (student.name, marks_of(student))) == expected
+  }
 }
 
 data EmptyRow { place: u8, cells: FewCells }
