@@ -25,7 +25,7 @@
 - A target that earns a higher letter too is listed for both, so B and A may both need 4 of 4.
 - A score above the points, and within the limit, is marked "extra credit". A target never goes above
   full marks, whatever the exam's limit.
-- A `max_score` of `null` is refused, like anything else that isn't a number.
+- A `max_score` may be in quotes, as `points` may. One of `null` is refused.
 - A score above 1,000,000 is reported as out of range, and not as over its limit, since no
   `max_score` could allow it.
 - A sheet with no students is a mistake, which is reported at the headings' line, and only if the

@@ -2,11 +2,21 @@
 import json { Json }
 import unicode
 import ./letters { Boundary, Letter, begins_at_zero, have_own_boundaries }
-import ./work { Possible, Weight }
+import ./work { Number, Possible, Weight }
 
 pub type Name = Text where not it.is_blank(), "can't be blank"
 
-pub data Assignment { name: Name, points: Possible, protected: Bool = false }
+// The lower bound is the assignment's points, which `check_max_scores` tests.
+pub type MaxScore = Number where it <= 1_000_000
+
+pub data Assignment {
+  name: Name,
+  points: Possible,
+  protected: Bool = false,
+  max_score: MaxScore? = none,
+}
+
+Assignment is Json { null_is_none = false }
 
 pub data CategoryRules {
   name: Name,
@@ -40,6 +50,9 @@ pub type Course {
   claim have_own_names(@categories)
   claim if @remaining_exam is some(exam) { has_assignment(@categories, exam) }
 
+  // No limit refuses full marks, so none refuses a score that a statement gave as a target.
+  claim allow_full_marks(@categories)
+
 pub spec fn is_same_name(one: Str, other: Str) -> Bool {
   unicode.name_key(one) == unicode.name_key(other)
 }
@@ -60,10 +73,17 @@ pub spec fn has_assignment(categories: [CategoryRules], name: Str) -> Bool {
   any category in categories, each in category.assignments { is_same_name(each.name, name) }
 }
 
+spec fn allow_full_marks(categories: [CategoryRules]) -> Bool {
+  every category in categories, each in category.assignments {
+    if each.max_score is some(max_score) { each.points <= max_score }
+  }
+}
+
 pub type CourseError =
   | malformed(json.Error)
   | repeated_name(Text)
   | unknown_exam(Text)
+  | low_max_score(assignment: Text)
   | no_weight
   | shared_boundary(Text, Text)
   | no_lowest_letter
@@ -74,6 +94,7 @@ CourseError is Shown {
       :malformed(reason) => "{reason}"
       :repeated_name(name) => "the name {name} is used twice"
       :unknown_exam(name) => "the remaining exam, {name}, isn't one of the assignments"
+      :low_max_score(name) => "the max_score for {name} is below its points"
       :no_weight => "no assignment is in a category with a weight above 0"
       :shared_boundary(a, b) => "the letters {a} and {b} have the same boundary"
       :no_lowest_letter => "one letter has to begin at 0, so that every grade has a letter"
@@ -94,6 +115,7 @@ pub fn Course.read(source: [u8]) -> Course {
   letters = file.letters.map((name, boundary) => Letter { name, boundary })
   check_names(file.categories.map(category => category.name))
   check_assignments(file.categories, file.remaining_exam)
+  check_max_scores(file.categories)
   check_names(letters.map(letter => letter.name))
   check_letters(letters)
   Course {
@@ -177,6 +199,18 @@ spec fn are_listed_up_to(
     and every key, _ in places {
       any rules in categories, each in rules.assignments { unicode.name_key(each.name) == key }
     }
+}
+
+fn check_max_scores(categories: [CategoryRules]) {
+  claim succeeds == allow_full_marks(categories)
+
+  for category in categories {
+    for assignment in category.assignments {
+      if assignment.max_score is some(max_score) and max_score < assignment.points {
+        fail CourseError.low_max_score(assignment.name)
+      }
+    }
+  }
 }
 
 fn check_letters(letters: [Letter]) {

@@ -37,6 +37,28 @@ test "a number that's out of range, or would be rounded, is refused" {
     == `"letters.*, line 34": must have at most 2 digits after the point`
 }
 
+// The warm-up is worth 10 points.
+fn problem_with_max_score(value: Str) -> Text {
+  problem_after(`"Warm-up",`, "\"Warm-up\", \"max_score\": {value},")
+}
+
+test "a max_score goes from the assignment's points to 1,000,000" {
+  expect problem_with_max_score(each("10", "10.01", "25", "1000000")) == "nothing"
+  expect problem_with_max_score(each("9.99", "0", "-1"))
+    == "the max_score for Warm-up is below its points"
+  expect problem_with_max_score("1000000.01")
+    == `"categories[0].assignments[0].max_score": must be at most 1000000`
+}
+
+test "a max_score is a number with up to two decimal places" {
+  expect problem_with_max_score(each("10.001", "1e30", "null", `"lots"`, "true", "[20]"))
+    .starts_with(`"categories[0].assignments[0].max_score": `)
+
+  // As with points, the number may be in quotes.
+  expect problem_with_max_score(`"20"`) == "nothing"
+  expect problem_with_max_score(`"9"`) == "the max_score for Warm-up is below its points"
+}
+
 test "names have to be there, and to differ" {
   expect problem_after("Motion", " ") == `"categories[0].assignments[1].name": can't be blank`
   expect problem_after("Motion", "QUIZ 1") == `the name "Quiz 1" is used twice`
