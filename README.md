@@ -41,7 +41,7 @@ Dropping Ada's lowest percentage, the warm-up, would have left her homework at 7
 |-|-|
 | `name` | The course's name. |
 | `categories` | Each has a `name`, a `weight`, its `assignments`, and optionally the most `drops` allowed. |
-| `assignments` | Each has a `name` and its `points`. With `"protected": true`, it's never dropped. |
+| `assignments` | Each has a `name` and its `points`. With `"protected": true`, it's never dropped. An optional `max_score` sets its limit (see below). |
 | `remaining_exam` | Optional: the name of the assignment that's still to come. |
 | `letters` | The percentage at which each letter begins. One has to begin at 0. |
 
@@ -50,7 +50,16 @@ the students' names, and there's one for each assignment. A cell is a number of 
 (`ex` for short). Write 0 for missing work. Only the remaining exam may be blank or have no column.
 A sheet with no students is a mistake.
 
-Numbers have up to two decimal places, and points and weights go up to 1,000,000.
+Numbers have up to two decimal places, and points, scores and weights go up to 1,000,000.
+
+**Each assignment has a limit,** which is twice its points. A score above it is a mistake, and stops
+the run, even if `--student` asked for someone else. To choose another limit, give the assignment a
+`max_score`, from its points to 1,000,000. So `"max_score": 5` allows 5 on a 1-point bonus, and
+`"max_score": 100` allows no extra credit on a 100-point exam. The limit only decides what's
+accepted, and changes no grade, drop or target.
+
+**A slip within the limit isn't caught.** Out of 100 points, 700 typed for 70 is refused, but 170 is
+taken as extra credit, and 7 as a low score.
 
 ## How a grade is worked out
 A category's average is the points earned over the points possible, without the excused and dropped

@@ -18,6 +18,9 @@ pub data Assignment {
 
 Assignment is Json { null_is_none = false }
 
+// A score above this is taken for a slip.
+pub fn Assignment.limit(self) -> Number { @max_score else (@points * 2) }
+
 pub data CategoryRules {
   name: Name,
   weight: Weight,

@@ -5,7 +5,7 @@ import unicode
 import ./average { Average }
 import ./grade { percent_of }
 import ./statement { Outlook, Statement }
-import ./work { Item, Number }
+import ./work { Item, Number, short }
 
 pub fn render(statement: Statement, course_name: Str) -> Text {
   var lines: List<Text> = ["{statement.student}, {course_name}", grade_line(statement)]
@@ -73,5 +73,3 @@ fn outlook_lines(outlook: Outlook, statement: Statement) -> List<Text> {
 fn indented_table(rows: [List<Text>], alignments: [unicode.Align]) -> List<Text> {
   unicode.format_table(rows, alignments).lines().map(line => "  {line.trim_end()}")
 }
-
-fn short(number: Number) -> Text { number.text().without_trailing_zeros() }

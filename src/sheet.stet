@@ -4,7 +4,7 @@ import csv
 import unicode
 import ./course { Assignment, Course, is_same_name }
 import ./meaning
-import ./work { Category, Item, Mark, Number, Points, Student, is_one_pending_at_most }
+import ./work { Category, Item, Mark, Number, Points, Student, is_one_pending_at_most, short }
 
 part proofs/sheet
 
@@ -23,6 +23,7 @@ pub type Problem =
   | repeated_student(Text)
   | blank_score(assignment: Text)
   | bad_score(assignment: Text, cell: Text)
+  | over_limit(student: Text, assignment: Text, score: Points, limit: Number)
 
 SheetError is Shown {
   fn text(self) -> LogLine { "line {@line}: {describe(@problem)}" }
@@ -43,6 +44,7 @@ fn describe(problem: Problem) -> LogLine {
     :blank_score(name) => "the score for {name} is blank, so write a number or excused"
     :bad_score(name, cell) =>
       "the score for {name} is {cell}, and not excused or 0 to 1000000 with up to 2 decimal places"
+    :over_limit(student, name, score, limit) => "{student} has {short(score)} for {name}, which is above its limit of {short(limit)} (max_score in the course sets the limit)"
   }
 }
 
@@ -198,13 +200,18 @@ fn read_student(
     name: rules.name,
     weight: rules.weight,
     allowance: rules.drops,
-    items: rules.assignments.map(assignment => read_item(row, columns, assignment)),
+    items: rules.assignments.map(assignment => read_item(name, row, columns, assignment)),
   })
 
   Student { name, work }
 }
 
-fn read_item(row: [Text], columns: Map<Text, Column>, assignment: Assignment) -> Item {
+fn read_item(
+  student: Str,
+  row: [Text],
+  columns: Map<Text, Column>,
+  assignment: Assignment,
+) -> Item {
   claim every headings: List<Text>, exam: Text? {
     if succeeds
         and row.size == headings.size
@@ -221,6 +228,10 @@ fn read_item(row: [Text], columns: Map<Text, Column>, assignment: Assignment) ->
   // A blank could mean a zero, an excuse or an oversight, so don't guess.
   if cell.is_empty() and not column.may_be_pending { fail Problem.blank_score(name) }
   mark = read_mark(cell) else fail Problem.bad_score(name, cell)
+  if mark is :scored(score) and score > assignment.limit() {
+    fail Problem.over_limit(student, name, score, assignment.limit())
+  }
+
   Item { name, possible: assignment.points, is_protected: assignment.protected, mark }
 }
 

@@ -113,6 +113,39 @@ test "a score that's out of range, or would be rounded, is refused" {
   }
 }
 
+test "a score may be twice its points, and no more" {
+  expect marks(header + "Ann,20,100,200") == [:scored(20), :scored(100), :scored(200)]
+  expect problem(header + "Ann,1,2,3\n\n Bo ,20.01,2,3")
+    == `line 4: "Bo" has 20.01 for "Étude", which is above its limit of 20 (max_score in the course sets the limit)`
+  expect students(header + "Ann,1,2,200.01") fails SheetError {
+    line: 2,
+    problem: :over_limit("Ann", "Final", _, _),
+  }
+}
+
+// Returns the course with these fields in place of the mural's 50 points.
+fn with_mural(fields: Str) -> Course { Course.read(rules.replace(`"points": 50`, fields)) }
+
+test "a max_score is the limit, whether it's below twice the points or above" {
+  limit = each(50, 75, 500)
+  course = with_mural("\"points\": 50, \"max_score\": {limit}")
+  expect marks_of(read(header + "Ann,20,{limit},200", course)[0])
+    == [:scored(20), :scored(Points(limit)), :scored(200)]
+  expect read(header + "Ann,1,{limit}.01,3", course) fails SheetError {
+    line: 2,
+    problem: :over_limit("Ann", "Mural", _, _),
+  }
+}
+
+test "a score above 1,000,000 is refused, even within twice the points" {
+  course = with_mural(`"points": 1000000`)
+  expect marks_of(read(header + "Ann,1,1000000,3", course)[0])[1] == :scored(1_000_000)
+  expect read(header + "Ann,1,1000000.01,3", course) fails SheetError {
+    line: 2,
+    problem: :bad_score("Mural", _),
+  }
+}
+
 test "the columns have to be the course's assignments" {
   expect problem(each("", " \n,,\n")) == "line 1: there are no headings"
   expect problem("Name,Étude,Mural,,\n") == "line 1: column 4 has no heading"
@@ -168,10 +201,12 @@ test "any valid sheet reads back, whatever the order of its columns" (
     expected.push(("Lee, {n}", written))
   }
 
+  // These limits allow every score that can be drawn.
+  course = Course.read(rules.replace(`"points"`, `"max_score": 1000000, "points"`))
   if drawn.is_empty() {
-    expect students(text) fails SheetError { line: 1, problem: :no_students }
+    expect read(text, course) fails SheetError { line: 1, problem: :no_students }
   } else {
-    expect students(text).map(student => (student.name, marks_of(student))) == expected
+    expect read(text, course).map(student => (student.name, marks_of(student))) == expected
   }
 }
 

@@ -2,6 +2,8 @@
 
 pub type Number = Decimal(2)
 
+pub fn short(number: Number) -> Text { number.text().without_trailing_zeros() }
+
 // The upper limit is far above any real course's, and keeps the totals within an Int.
 pub type Points = Number where 0 <= it <= 1_000_000
 pub type Possible = Number where 0 < it <= 1_000_000
