@@ -188,6 +188,30 @@ test "a max_score can rule out extra credit, but not full marks" with scenarios 
   })
 }
 
+test "a target that earns a higher letter too is listed for both" with scenarios {
+  with_example(() => {
+    course = `
+      {"name": "Seminar", "categories": [{"name": "All", "weight": 1, "assignments": [
+        {"name": "Essay", "points": 2}, {"name": "Final", "points": 4}]}],
+      "remaining_exam": "Final", "letters": {"A": 90, "B": 80, "C": 70, "D": 60, "F": 0}}
+      `
+    stdout = """
+      Ada, Seminar
+      Grade so far: 75.00% (C)
+
+      All (weight 1): 1.5 of 2, 75.00%
+        Essay  1.5 of 2
+        Final   to come
+
+      Score needed on Final:
+        B  4 of 4
+        A  4 of 4
+
+      """
+    expect run_with_files(course, "Student,Essay,Final\nAda,1.5,\n") == CommandResult { stdout }
+  })
+}
+
 test "a file that isn't UTF-8 can't be read" with scenarios {
   with_example(() => {
     write_file("scores.csv", example_scores.replace("Wei", [0xe9]))
