@@ -57,15 +57,20 @@ def exact(number):
     return Fraction(str(number))
 
 
-def statements(course, rows):
+def run(course, rows):
     with open("course.json", "w") as file:
         json.dump(course, file)
     with open("scores.csv", "w", newline="") as file:
         writer = csv.DictWriter(file, ["Student", *rng.sample(list(rows[0]), len(rows[0]))])
         writer.writeheader()
         writer.writerows({"Student": f"s{n}", **row} for n, row in enumerate(rows))
-    output = subprocess.check_output([os.environ["PROGRAM"], "course.json", "scores.csv"], text=True)
-    texts = output.split("-" * 60)
+    return subprocess.run([os.environ["PROGRAM"], "course.json", "scores.csv"], capture_output=True, text=True)
+
+
+def statements(course, rows):
+    result = run(course, rows)
+    assert result.returncode == 0, result.stderr
+    texts = result.stdout.split("-" * 60)
     assert len(texts) == len(rows)
     return texts
 
@@ -211,6 +216,32 @@ def check_promises_are_kept(course, rows):
             assert (BOUNDARIES[stated_grade(text)[1]] >= BOUNDARIES[letter]) == (shortfall == 0), text
 
 
+def check_limits(course):
+    """Gives some assignments a max_score, and tries scores at their limits and just above."""
+    rows = [random_row(course, in_halves=True) for _ in range(3)]
+    before = statements(course, rows)
+    limits = {}
+    for category in course["categories"]:
+        for each in category["assignments"]:
+            if rng.random() < 0.5:
+                each["max_score"] = round(each["points"] + rng.choice([0, 0.01, 3, 500]), 2)
+            limits[each["name"]] = exact(each.get("max_score", 2 * each["points"]))
+
+    assert statements(course, rows) == before, course
+
+    at_limits = {name: short(limit) for name, limit in limits.items()}
+    check_against_every_choice(course, "s0", at_limits, statements(course, [at_limits])[0])
+
+    name = rng.choice(list(limits))
+    score = short(limits[name] + exact(0.01))
+    result = run(course, [*rows, {**at_limits, name: score}])
+    assert (result.returncode, result.stdout) == (1, ""), (course, name)
+    assert result.stderr == (
+        f'gradebook: scores.csv: line 5: "s3" has {score} for {name}, which is above its limit of {at_limits[name]}'
+        " (max_score in the course sets the limit)\n"
+    ), result.stderr
+
+
 for number in range(80):
     is_coarse = number % 4 == 0
     small = random_course(rng.randint(1, 3), 6, 3, all_points=[2, 4] if is_coarse else POINTS)
@@ -225,3 +256,6 @@ large = random_course(6, most_assignments=60, most_drops=15)
 large["categories"].append({"name": "Exam", "weight": 50, "assignments": [{"name": "Final", "points": 200}]})
 large["remaining_exam"] = "Final"
 check_promises_are_kept(large, [random_row(large) for _ in range(500)])
+
+for _ in range(20):
+    check_limits(random_course(rng.randint(1, 3), 6, 3))
