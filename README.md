@@ -78,15 +78,19 @@ then.
 ## What's proved
 **Reading the files.** Whenever both are accepted, it's proved that:
 - The course is what its JSON says. One letter begins at 0, no two share a name or a boundary, no
-  two assignments share a name, and the remaining exam is one of them.
+  two assignments share a name, and the remaining exam is one of them. No `max_score` is below its
+  assignment's points.
 - Empty rows are skipped. The first row that's left has the headings, and each of the others gives
-  one student, in order. No two share a name.
+  one student, in order. There's at least one, and no two share a name.
 - A student's work has the course's weights, allowances, points and protections. Each mark comes from
   that student's row and that assignment's column, and an excused cell is excused. The first column
   isn't an assignment's, and every other is.
+- No student's score is above its assignment's limit. Each is the number in its cell, so none is cut
+  down to fit.
 - Only the remaining exam can be still to come, so nothing else is once it's been taken.
 - A run that succeeds makes one statement for each student, in order. With `--student`, it makes one
-  for the student with that name, and for nobody else.
+  for the student with that name, and for nobody else. It always makes at least one, and what it
+  prints is never empty.
 
 These rest on Stet's libraries for what JSON, CSV and a number mean, and for when two names match.
 
@@ -114,6 +118,7 @@ out. They don't say that a run succeeds, or that it can't panic.
 
 **Only tested:**
 - that valid files are accepted, that the other mistakes in them are refused, and the messages
+- that a `max_score` changes no word of a statement
 - that Python's answers do pass the check
 - reading the command line, opening the right files, writing each statement as text, and the exit
   codes.

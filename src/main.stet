@@ -55,6 +55,7 @@ fn chosen(take students: List<Student>, wanted: Text?) -> List<Student> {
 
 fn statement_text(student: Student, course: Course) -> Text {
   proved require is_one_pending_at_most(student.work)
+  claim if succeeds { result.size > 0 }
 
   statement = Statement.of(student, course.letters) catch WrongDrops(_) {
     fail Failure {
@@ -82,6 +83,10 @@ fn run(options: Options) {
       Statement.of.calls.size == asked_for(students, options.student).size
     }
   }
+
+  // A run that makes no statement, or prints nothing, can't pass for success.
+  claim if succeeds { Statement.of.calls.size > 0 }
+  claim if succeeds { io.printed() is some(output) and output.size > 0 }
 
   rules = read_file(options.course)
   course = Course.read(rules) catch e {

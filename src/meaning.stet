@@ -56,6 +56,7 @@ pub spec fn is_item_of(
   item.name == assignment.name
     and item.possible == assignment.points
     and item.is_protected == assignment.protected
+    and is_within_limit(item.mark, assignment)
     and row.size == headings.size
     and (every at in 1..headings.size {
       if is_same_name(headings[at], assignment.name) { says(unicode.trim(row[at]), item.mark) }
@@ -72,6 +73,13 @@ pub spec fn says(cell: Str, mark: Mark) -> Bool {
   if cell == "" { return mark is :pending }
   if cell.lower_ascii() == "excused" or cell.lower_ascii() == "ex" { return mark is :excused }
   mark is :scored(points) and Number.read(cell) is some(number) and number == points
+}
+
+// **No score is above its limit.** By `says`, it's the cell's own number, so it wasn't cut to fit.
+pub spec fn is_within_limit(mark: Mark, assignment: Assignment) -> Bool {
+  :scored(score) = mark else return true
+  if assignment.max_score is some(max_score) { return score <= max_score }
+  score.units <= 2 * assignment.points.units
 }
 
 // No column's scores are left out of the grades. The first column has the names, so it's no

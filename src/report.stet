@@ -8,6 +8,8 @@ import ./statement { Outlook, Statement }
 import ./work { Item, Number, short }
 
 pub fn render(statement: Statement, course_name: Str) -> Text {
+  claim result.size > 0
+
   var lines: List<Text> = ["{statement.student}, {course_name}", grade_line(statement)]
   for average in statement.grade.averages { lines.append(category_lines(average)) }
   if statement.outlook is some(outlook) { lines.append(outlook_lines(outlook, statement)) }

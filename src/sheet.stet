@@ -53,7 +53,7 @@ pub fn read(text: Str, course: Course) -> List<Student> {
     if succeeds and meaning.are_rows_of(rows, text) { meaning.is_class_of(result, rows, course) }
   }
 
-  claim if succeeds { meaning.have_own_names(result) }
+  claim if succeeds { result.size > 0 and meaning.have_own_names(result) }
   claim if succeeds {
     every student in result { is_one_pending_at_most(student.work) }
   }
@@ -68,7 +68,7 @@ fn read_rows(text: Str, course: Course) -> List<Student> {
     if succeeds and meaning.are_rows_of(rows, text) { meaning.is_class_of(result, rows, course) }
   }
 
-  claim if succeeds { meaning.have_own_names(result) }
+  claim if succeeds { result.size > 0 and meaning.have_own_names(result) }
   claim if succeeds {
     every student in result { is_one_pending_at_most(student.work) }
   }
@@ -219,6 +219,11 @@ fn read_item(
         and is_column_of(column, assignment.name, headings, exam) {
       meaning.is_item_of(result, assignment, row, headings, exam)
     }
+  }
+
+  // Only a score that's over its limit is refused for that.
+  claim if fails Problem.over_limit(_, _, score, _) {
+    not meaning.is_within_limit(:scored(score), assignment)
   }
 
   name = assignment.name
