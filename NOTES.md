@@ -6,25 +6,32 @@
 3. Raising one of my scores never lowers my grade.
 4. Work that I was excused from never counts as zero. My grade is as if it had never been set.
 5. My letter is the highest one whose boundary my exact grade reaches.
-6. If I get the exam score that my statement names, I get that letter or a better one. With one
-   point less, I don't.
+6. If I get the points that my statement names, I get that letter or a better one. With one point
+   less, I don't. If it names a percentage, and I get at least that on each assignment to come, I get
+   that letter or a better one. With the scores for one percent less, I don't.
 7. My grade comes from my own row, with each score under its own assignment and the course's rules.
-8. Only the remaining exam can be still to come.
+8. Work to come never counts as zero in my grade so far. Except on the remaining exam, a blank in a
+   column where anyone has a number is always refused.
 9. No statement is made from a sheet that has a score above its assignment's limit, and no score is
    ever cut down to fit. The limit is the assignment's `max_score`, or else twice its points.
 10. A limit only decides what's accepted. Files with at least one student and no score over its limit
     give exactly the statements that they would if there were no limits.
 11. A run that reads the two files and exits with 0 has printed at least one statement.
+12. Whatever I score on my work to come, from 0 to full marks, my final grade is no lower than the
+    first grade in my statement's ending, and no higher than the second. Zeros give exactly the first,
+    and full marks the second.
 
 ## Other rules that a user would notice
 - An allowance of 2 means "up to 2", since beside a protected assignment a drop can lower the average.
 - Excused work uses no drop.
 - A grade isn't rounded before it gets its letter, so 89.999% is below a boundary of 90. A teacher
   who rounds can put the boundary at 89.5.
-- The remaining exam is left out of the grade until it's taken, like excused work.
+- Work to come is left out of the grade so far and uses no drop, like excused work. In the two final
+  grades and the targets, it can be dropped like any other score, unless it's protected.
+- Work to come in a category of weight 0 counts toward "each of the 4 assignments to come".
 - A target that earns a higher letter too is listed for both, so B and A may both need 4 of 4.
 - A score above the points, and within the limit, is marked "extra credit". A target never goes above
-  full marks, whatever the exam's limit.
+  full marks, whatever the assignment's limit. So extra credit can beat the grade for full marks.
 - A `max_score` may be in quotes, as `points` may. One of `null` is refused.
 - A score above 1,000,000 is reported as out of range, and not as over its limit, since no
   `max_score` could allow it.
@@ -32,10 +39,16 @@
   headings are right.
 - A score is dropped only if it's below the average that's left. Of two that fall short of it by the
   same number of points, the one that the course lists first goes.
-- The remaining exam can be dropped like any other score, unless it's protected.
-- A student whose exam is scored or excused gets a final grade, and no targets.
-- A student with no scores in any weighted category has no grade. While the exam is to come, every
-  letter then counts as higher.
+- A student with nothing to come gets a final grade, and no targets.
+- A student with no scores in any weighted category has no grade. If zeros on the work to come would
+  give none either, every letter is listed, as out of reach.
+- `to come` has one space in it. Like `excused`, it isn't a number, so with `--in-progress` the rest
+  of its column may be blank. A 0 is a number.
+- With `--in-progress`, a blank is reported at its own line, even if the number that rules it out is
+  further down. A row with the wrong number of cells rules out no blank, and nor does one after broken
+  CSV. Those are mistakes themselves.
+- "There are no columns of scores" is the message for a sheet with only the names' column. If it has
+  other columns, and none is an assignment's, the message names the first of them instead.
 - An assignment is worth more than 0 points. A category may have a weight of 0, but not all may.
 - Names are matched without regard to case or the spaces around them. Two students, assignments,
   categories or letters with the same name are refused, as are two letters with the same boundary.
