@@ -9,7 +9,7 @@ import ./course { Course, is_same_name }
 import ./report
 import ./sheet
 import ./statement { Statement }
-import ./work { Student, is_one_pending_at_most }
+import ./work { Student }
 
 // Prints each student's grade, what was dropped, and the exam score needed for each higher letter.
 data Options {
@@ -54,7 +54,6 @@ fn chosen(take students: List<Student>, wanted: Text?) -> List<Student> {
 }
 
 fn statement_text(student: Student, course: Course) -> Text {
-  proved require is_one_pending_at_most(student.work)
   claim if succeeds { result.size > 0 }
 
   statement = Statement.of(student, course.letters) catch WrongDrops(_) {

@@ -1,5 +1,5 @@
 // SPEC.md's rules, worked out in the slowest and most obvious way. This calls none of the program.
-import ./work { Category }
+import ./work { Category, Points }
 
 pub data Ratio { top: i128, bottom: i128 }
 
@@ -75,4 +75,16 @@ pub fn exact_grade(work: [Category]) -> Ratio? {
   }
 
   if weights == 0 { none } else { Ratio { top: 100 * sum.top, bottom: sum.bottom * weights } }
+}
+
+// Returns the work with this percentage, rounded up to a hundredth, on each assignment to come.
+pub fn finished(take work: List<Category>, percent: Int) -> List<Category> {
+  for edit category in work {
+    for edit item in category.items {
+      if item.mark != :pending { continue }
+      item.mark = :scored(Points.units((item.possible.units * percent + 99) / 100))
+    }
+  }
+
+  work
 }

@@ -12,7 +12,7 @@ pub fn render(statement: Statement, course_name: Str) -> Text {
 
   var lines: List<Text> = ["{statement.student}, {course_name}", grade_line(statement)]
   for average in statement.grade.averages { lines.append(category_lines(average)) }
-  if statement.outlook is some(outlook) { lines.append(outlook_lines(outlook, statement)) }
+  if statement.outlook is some(outlook) { lines.append(outlook_lines(outlook)) }
 
   // Names come from the files, and mustn't start a line of their own or control the terminal.
   lines.map(line => printf.replace_control_chars(line) + "\n").join("")
@@ -55,21 +55,25 @@ fn item_row(item: Item, is_dropped: Bool) -> List<Text> {
   [item.name, mark, notes.join(", ")]
 }
 
-fn outlook_lines(outlook: Outlook, statement: Statement) -> List<Text> {
+fn outlook_lines(outlook: Outlook) -> List<Text> {
   if outlook.goals.is_empty() { return ["", "There's no higher letter."] }
-  exam = statement.grade.averages[outlook.exam.category].category.items[outlook.exam.item]
+  subject: Text = match outlook.to_come {
+    [only] => only.name
+    else => "each of the {outlook.to_come.size} assignments to come"
+  }
+
   rows = outlook.goals.map(goal => {
-    needed: Text = if goal.score is some(score) {
-      "{short(score)} of {short(exam.possible)}"
-    } else {
-      "out of reach"
+    needed: Text = match goal.score {
+      some(:points(score)) => "{short(score)} of {short(outlook.to_come[0].possible)}"
+      some(:percent(percent)) => "{percent}%"
+      none => "out of reach"
     }
 
     row: List<Text> = [goal.letter.name, needed]
     row
   })
 
-  [Text(""), "Score needed on {exam.name}:"] + indented_table(rows, [:left, :right])
+  [Text(""), "Score needed on {subject}:"] + indented_table(rows, [:left, :right])
 }
 
 fn indented_table(rows: [List<Text>], alignments: [unicode.Align]) -> List<Text> {

@@ -37,3 +37,22 @@ pub fn SmallCategory.category(self) -> Category {
 pub type SmallWork = List<SmallCategory> where it.size <= 4
 
 pub fn work_of(small: SmallWork) -> List<Category> { small.map(each => each.category()) }
+
+// Work in the middle of term. Each bit of `to_come` says whether an item is to come, and those that
+// are lose a quarter of a point, so that a percentage of them has to be rounded.
+pub data SmallTerm { small: SmallWork, to_come: u32 }
+
+pub fn SmallTerm.work(self) -> List<Category> {
+  var categories = work_of(@small), bits = @to_come
+  for edit each in categories {
+    for edit drawn in each.items {
+      if bits % 2 == 1 {
+        drawn = Item { ..drawn, possible: drawn.possible - 0.25, mark: :pending }
+      }
+
+      bits /= 2
+    }
+  }
+
+  categories
+}

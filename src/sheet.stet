@@ -4,7 +4,7 @@ import csv
 import unicode
 import ./course { Assignment, Course, is_same_name }
 import ./meaning
-import ./work { Category, Item, Mark, Number, Points, Student, is_one_pending_at_most, short }
+import ./work { Category, Item, Mark, Number, Points, Student, short }
 
 part proofs/sheet
 
@@ -54,9 +54,6 @@ pub fn read(text: Str, course: Course) -> List<Student> {
   }
 
   claim if succeeds { result.size > 0 and meaning.have_own_names(result) }
-  claim if succeeds {
-    every student in result { is_one_pending_at_most(student.work) }
-  }
 
   read_rows(text, course) catch csv.ParseError(e) {
     fail SheetError { line: e.line, problem: :malformed(e.kind) }
@@ -69,9 +66,6 @@ fn read_rows(text: Str, course: Course) -> List<Student> {
   }
 
   claim if succeeds { result.size > 0 and meaning.have_own_names(result) }
-  claim if succeeds {
-    every student in result { is_one_pending_at_most(student.work) }
-  }
 
   var reader = csv.reader(text, ','), students = List<Student>(), names = Set<Text>()
   if not next_filled_row(edit reader) { fail SheetError { line: 1, problem: :no_header } }
@@ -102,7 +96,6 @@ fn read_rows(text: Str, course: Course) -> List<Student> {
       fail SheetError { line: reader.line, problem: :repeated_student(student.name) }
     }
 
-    proof only_the_exam_is_pending(student, reader.row, headings, course)
     proof row_is_read(text, headings, students, course, reader.row, student)
     students.push(student)
   }

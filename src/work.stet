@@ -9,7 +9,7 @@ pub type Points = Number where 0 <= it <= 1_000_000
 pub type Possible = Number where 0 < it <= 1_000_000
 pub type Weight = Number where 0 <= it <= 1_000_000
 
-// Only the remaining exam can be pending. A score above the points possible is extra credit.
+// Pending work is still to come. A score above the points possible is extra credit.
 pub type Mark = scored(Points) | excused | pending
 
 pub data Item { name: Text, possible: Possible, is_protected: Bool, mark: Mark }
@@ -18,11 +18,3 @@ pub data Item { name: Text, possible: Possible, is_protected: Bool, mark: Mark }
 pub data Category { name: Text, weight: Weight, allowance: Size, items: List<Item> }
 
 pub data Student { name: Text, work: List<Category> }
-
-pub spec fn is_one_pending_at_most(work: [Category]) -> Bool {
-  every c, one in work, d, other in work {
-    every i, first in one.items, j, second in other.items {
-      if first.mark is :pending and second.mark is :pending { c == d and i == j }
-    }
-  }
-}

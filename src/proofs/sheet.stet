@@ -53,9 +53,3 @@ proof fn row_is_read(
     if meaning.are_rows_of(rows, text) { rows[at] == row }
   }
 }
-
-// A pending item has the remaining exam's name, and no two assignments share a name.
-proof fn only_the_exam_is_pending(student: Student, row: [Text], headings: [Text], course: Course) {
-  require meaning.is_student_of(student, row, headings, course)
-  claim is_one_pending_at_most(student.work)
-}

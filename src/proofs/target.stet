@@ -1,32 +1,18 @@
-// Since raising a score never lowers a grade, one try settles all the scores on one side of it.
+// Since raising a score never lowers a grade, one try settles all the scores on each side of it.
 part of target
 
-proof fn one_grade_decides(
-  work: [Category],
-  exam: Place,
-  tried: Points,
-  grade: Grade,
-  boundary: Boundary,
-) {
-  require has_place(work, exam), grade.work() == with_score(work, exam, tried)
-  claim if reaches(grade.percent, boundary) {
-    earns_from(work, exam, tried.units, boundary)
-  } else {
-    misses_up_to(work, exam, tried.units, boundary)
-  }
+proof fn one_grade_decides(work: [Category], target: Target, grade: Grade) {
+  require scores_exactly(work, grade.work(), target)
+  claim is_grade_for(grade.percent, work, target)
 
-  prove every score: Points, final: Grade {
-    if score >= tried and final.work() == with_score(work, exam, score) {
-      if reaches(grade.percent, boundary) { reaches(final.percent, boundary) }
-    }
+  prove every final: Grade {
+    if scores_at_least(work, final.work(), target) { is_in_order(grade.percent, final.percent) }
   } by {
     fairness.raising_never_lowers(grade, final)
   }
 
-  prove every score: Points, final: Grade {
-    if score <= tried and final.work() == with_score(work, exam, score) {
-      if reaches(final.percent, boundary) { reaches(grade.percent, boundary) }
-    }
+  prove every final: Grade {
+    if scores_at_most(work, final.work(), target) { is_in_order(final.percent, grade.percent) }
   } by {
     fairness.raising_never_lowers(final, grade)
   }
