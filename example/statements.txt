@@ -15,7 +15,12 @@ Exams (weight 50): 70 of 100, 70.00%
   Midterm  70 of 100
   Final      to come
 
+Final grade with 0 on all that's to come: 56.68% (F)
+Final grade with full marks on it: 86.68% (B)
+
 Score needed on Final:
+  D     17 of 150
+  C     67 of 150
   B    117 of 150
   A  out of reach
 
@@ -38,7 +43,12 @@ Exams (weight 50): 88 of 100, 88.00%
   Midterm  88 of 100
   Final      to come
 
+Final grade with 0 on all that's to come: 62.73% (D)
+Final grade with full marks on it: 92.73% (A)
+
 Score needed on Final:
+  C   37 of 150
+  B   87 of 150
   A  137 of 150
 
 ------------------------------------------------------------

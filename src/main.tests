@@ -37,6 +37,8 @@ test "one student's statement shows nobody else's" with scenarios {
 test "a student with the top letter, and one with no grade" with scenarios {
   with_example(() => {
     expect run_with_row("Ann,10,100,100,50,20,20,100,").stdout
+      .ends_with("Score needed on Final:\n  B   50 of 150\n  A  100 of 150\n")
+    expect run_with_row("Ann,10,100,100,50,20,20,200,").stdout
       .ends_with("There's no higher letter.\n")
     expect run_with_row("Ann,ex,ex,ex,ex,ex,ex,ex,ex").stdout
       .contains("Grade: none, as no work counts\n")
@@ -78,7 +80,7 @@ test "a mistake in either file is named, and nothing is printed" with scenarios 
   with_example(() => {
     expect run_with_row("Ann,1,1,1,1,1,1,1,\nBo,1,,1,1,1,1,1,") == CommandResult {
       exit_code: 1,
-      stderr: "gradebook: scores.csv: line 3: the score for Motion is blank, so write a number or excused\n",
+      stderr: "gradebook: scores.csv: line 3: for Bo, the score for Motion is blank, so write a number, excused or to come\n",
     }
 
     write_file("course.json", example_course.replace("Quiz 2", "Motion"))
@@ -138,6 +140,9 @@ test "a score of exactly its limit counts in full" with scenarios {
         Midterm  10 of 100
         Final      to come
 
+      Final grade with 0 on all that's to come: 83.00% (B)
+      Final grade with full marks on it: 113.00% (A)
+
       Score needed on Final:
         A  24 of 100
 
@@ -164,7 +169,12 @@ test "a max_score allows a bonus, and no target above full marks" with scenarios
         Midterm  65 of 100
         Final      to come
 
+      Final grade with 0 on all that's to come: 59.50% (F)
+      Final grade with full marks on it: 89.50% (B)
+
       Score needed on Final:
+        D      2 of 100
+        C     35 of 100
         B     69 of 100
         A  out of reach
 
@@ -203,7 +213,12 @@ test "a target that earns a higher letter too is listed for both" with scenarios
         Essay  1.5 of 2
         Final   to come
 
+      Final grade with 0 on all that's to come: 25.00% (F)
+      Final grade with full marks on it: 91.66% (A)
+
       Score needed on Final:
+        D  3 of 4
+        C  3 of 4
         B  4 of 4
         A  4 of 4
 
@@ -244,4 +259,112 @@ test "no statement is made from drops that fail their check" {
   Search.best_drops.answer_next([0])
   expect statement_text(students[0], course) fails Failure { fault: :wrong_drops, .. }
   expect Fault.wrong_drops.exit_code == 4
+}
+
+const biology_with_lab = `
+  {"name": "Biology", "categories": [
+    {"name": "Homework", "weight": 40, "drops": 1, "assignments": [
+      {"name": "Cells", "points": 10}, {"name": "Plants", "points": 50},
+      {"name": "Genes", "points": 12.5}, {"name": "Lab", "points": 20, "protected": true}]},
+    {"name": "Exams", "weight": 60, "assignments": [
+      {"name": "Midterm", "points": 100}, {"name": "Final", "points": 100}]}],
+  "remaining_exam": "Final", "letters": {"A": 90, "B": 80, "C": 70, "D": 60, "F": 0}}
+  `
+
+const seminar = `
+  {"name": "Seminar", "categories": [
+    {"name": "Talks", "weight": 1, "assignments": [
+      {"name": "Talk 1", "points": 0.5}, {"name": "Talk 2", "points": 0.5}]},
+    {"name": "Practice", "weight": 0, "assignments": [{"name": "Draft", "points": 10}]}],
+  "letters": {"Pass": 60, "Fail": 0}}
+  `
+
+test "each student's own extension gets a target in points" with scenarios {
+  with_example(() => {
+    scores = "Student,Cells,Plants,Genes,Lab,Midterm,Final\nAda,8,40,10, To Come ,82,84\nBen,10,48,to come,19,95,92\nCy,8,40,10,15,82,84\n"
+    stdout = """
+      Ada, Biology
+      Grade so far: 81.80% (B)
+
+      Homework (weight 40): 58 of 72.5, 80.00%
+        Cells      8 of 10
+        Plants    40 of 50
+        Genes   10 of 12.5
+        Lab        to come  protected
+
+      Exams (weight 60): 166 of 200, 83.00%
+        Midterm  82 of 100
+        Final    84 of 100
+
+      Final grade with 0 on all that's to come: 74.88% (C)
+      Final grade with full marks on it: 85.56% (B)
+
+      Score needed on Lab:
+        B      12 of 20
+        A  out of reach
+
+      ------------------------------------------------------------
+
+      Ben, Biology
+      Grade so far: 94.76% (A)
+
+      Homework (weight 40): 29 of 30, 96.66%
+        Cells   10 of 10
+        Plants  48 of 50  dropped
+        Genes    to come
+        Lab     19 of 20  protected
+
+      Exams (weight 60): 187 of 200, 93.50%
+        Midterm  95 of 100
+        Final    92 of 100
+
+      Final grade with 0 on all that's to come: 94.60% (A)
+      Final grade with full marks on it: 95.15% (A)
+
+      There's no higher letter.
+
+      ------------------------------------------------------------
+
+      Cy, Biology
+      Grade: 81.36% (B)
+
+      Homework (weight 40): 73 of 92.5, 78.91%
+        Cells      8 of 10
+        Plants    40 of 50
+        Genes   10 of 12.5
+        Lab       15 of 20  protected
+
+      Exams (weight 60): 166 of 200, 83.00%
+        Midterm  82 of 100
+        Final    84 of 100
+
+      """
+    expect run_with_files(biology_with_lab, scores) == CommandResult { stdout }
+  })
+}
+
+test "if even zeros would give no grade, every letter is out of reach" with scenarios {
+  with_example(() => {
+    scores = "Student,Talk 1,Talk 2,Draft\nAda,ex,ex,to come\n"
+    stdout = """
+      Ada, Seminar
+      Grade so far: none, as no work counts
+
+      Talks (weight 1): no scores, so it's left out
+        Talk 1  excused
+        Talk 2  excused
+
+      Practice (weight 0): no scores, so it's left out
+        Draft  to come
+
+      Final grade with 0 on all that's to come: none, as no work counts
+      Final grade with full marks on it: none, as no work counts
+
+      Score needed on Draft:
+        Fail  out of reach
+        Pass  out of reach
+
+      """
+    expect run_with_files(seminar, scores) == CommandResult { stdout }
+  })
 }

@@ -39,19 +39,25 @@ pub spec fn is_student_of(student: Student, row: [Text], headings: [Text], cours
         and category.allowance == rules.drops
         and category.items.size == rules.assignments.size
         and every i, assignment in rules.assignments {
-          is_item_of(category.items[i], assignment, row, headings, course.remaining_exam)
+          is_item_of(
+            category.items[i],
+            assignment,
+            row,
+            headings,
+            may_be_blank(assignment.name, course),
+          )
         }
     }
 }
 
-// **Protected work is protected, and a mark comes from the assignment's own column.** Only the
-// remaining exam can be pending, and it has to be if there's no such column.
+// **Protected work is protected, and a mark comes from the assignment's own column.** With no such
+// column it's to come, and that's only accepted where a blank would be.
 pub spec fn is_item_of(
   item: Item,
   assignment: Assignment,
   row: [Text],
   headings: [Text],
-  remaining_exam: Text?,
+  allows_blank: Bool,
 ) -> Bool {
   item.name == assignment.name
     and item.possible == assignment.points
@@ -59,18 +65,22 @@ pub spec fn is_item_of(
     and is_within_limit(item.mark, assignment)
     and row.size == headings.size
     and (every at in 1..headings.size {
-      if is_same_name(headings[at], assignment.name) { says(unicode.trim(row[at]), item.mark) }
+      if is_same_name(headings[at], assignment.name) {
+        cell = unicode.trim(row[at])
+        says(cell, item.mark) and (allows_blank or cell != "")
+      }
     })
-    and if item.mark is :pending {
-      remaining_exam is some(exam) and is_same_name(exam, assignment.name)
-    } else {
-      any at in 1..headings.size { is_same_name(headings[at], assignment.name) }
-    }
+    and ((allows_blank and item.mark is :pending)
+      or any at in 1..headings.size { is_same_name(headings[at], assignment.name) })
 }
 
-// **An excused cell is excused,** and neither it nor a blank is ever a score.
+pub spec fn may_be_blank(name: Str, course: Course) -> Bool {
+  course.remaining_exam is some(exam) and is_same_name(exam, name)
+}
+
+// **An excused cell is excused,** and neither it nor work to come is ever a score.
 pub spec fn says(cell: Str, mark: Mark) -> Bool {
-  if cell == "" { return mark is :pending }
+  if cell == "" or cell.lower_ascii() == "to come" { return mark is :pending }
   if cell.lower_ascii() == "excused" or cell.lower_ascii() == "ex" { return mark is :excused }
   mark is :scored(points) and Number.read(cell) is some(number) and number == points
 }

@@ -4,26 +4,29 @@ import printf
 import unicode
 import ./average { Average }
 import ./grade { percent_of }
-import ./statement { Outlook, Statement }
+import ./statement { Outlook, Standing, Statement }
 import ./work { Item, Number, short }
 
 pub fn render(statement: Statement, course_name: Str) -> Text {
   claim result.size > 0
 
-  var lines: List<Text> = ["{statement.student}, {course_name}", grade_line(statement)]
-  for average in statement.grade.averages { lines.append(category_lines(average)) }
+  label = if statement.outlook is none { "Grade" } else { "Grade so far" }
+  var lines: List<Text> = [
+    "{statement.student}, {course_name}",
+    grade_line(label, statement.so_far),
+  ]
+  for average in statement.so_far.grade.averages { lines.append(category_lines(average)) }
   if statement.outlook is some(outlook) { lines.append(outlook_lines(outlook)) }
 
   // Names come from the files, and mustn't start a line of their own or control the terminal.
   lines.map(line => printf.replace_control_chars(line) + "\n").join("")
 }
 
-fn grade_line(statement: Statement) -> Text {
+fn grade_line(label: Str, standing: Standing) -> Text {
   claim never panics
 
-  label = if statement.outlook is none { "Grade" } else { "Grade so far" }
-  percent = statement.grade.percent else return "{label}: none, as no work counts"
-  letter = statement.letter else panic("a Statement with a grade has a letter")
+  percent = standing.grade.percent else return "{label}: none, as no work counts"
+  letter = standing.letter else panic("a Standing with a grade has a letter")
   "{label}: {percent}% ({letter.name})"
 }
 
@@ -56,6 +59,12 @@ fn item_row(item: Item, is_dropped: Bool) -> List<Text> {
 }
 
 fn outlook_lines(outlook: Outlook) -> List<Text> {
+  lowest = grade_line("Final grade with 0 on all that's to come", outlook.with_zeros)
+  highest = grade_line("Final grade with full marks on it", outlook.with_full_marks)
+  [Text(""), lowest, highest] + goal_lines(outlook)
+}
+
+fn goal_lines(outlook: Outlook) -> List<Text> {
   if outlook.goals.is_empty() { return ["", "There's no higher letter."] }
   subject: Text = match outlook.to_come {
     [only] => only.name

@@ -21,7 +21,7 @@ pub type Problem =
   | no_students
   | no_name
   | repeated_student(Text)
-  | blank_score(assignment: Text)
+  | blank_score(student: Text, assignment: Text)
   | bad_score(assignment: Text, cell: Text)
   | over_limit(student: Text, assignment: Text, score: Points, limit: Number)
 
@@ -41,7 +41,8 @@ fn describe(problem: Problem) -> LogLine {
     :no_students => "there are no students"
     :no_name => "the student has no name"
     :repeated_student(name) => "there are two rows for {name}"
-    :blank_score(name) => "the score for {name} is blank, so write a number or excused"
+    :blank_score(student, name) =>
+      "for {student}, the score for {name} is blank, so write a number, excused or to come"
     :bad_score(name, cell) =>
       "the score for {name} is {cell}, and not excused or 0 to 1000000 with up to 2 decimal places"
     :over_limit(student, name, score, limit) => "{student} has {short(score)} for {name}, which is above its limit of {short(limit)} (max_score in the course sets the limit)"
@@ -131,7 +132,7 @@ fn next_filled_row(edit reader: csv.Reader) -> Bool {
 }
 
 // Where an assignment's scores are. Only the remaining exam can be without a position.
-data Column { position: Size?, may_be_pending: Bool }
+data Column { position: Size?, may_be_blank: Bool }
 
 // Returns each assignment's column, by the name that the course gives it. A column that the course
 // doesn't know is refused, since its scores would otherwise be left out of every grade.
@@ -164,13 +165,14 @@ fn find_columns(headings: [Text], course: Course) -> Map<Text, Column> {
   for i, assignment in assignments {
     invariant every earlier in assignments[..i] { columns.has(earlier.name) }
     invariant every name, column in columns {
-      is_column_of(column, name, headings, course.remaining_exam)
+      is_column_of(column, name, headings)
+        and column.may_be_blank == meaning.may_be_blank(name, course)
     }
 
     position = positions.get(unicode.name_key(assignment.name))
-    may_be_pending = course.is_remaining_exam(assignment)
-    if position is none and not may_be_pending { fail Problem.missing_column(assignment.name) }
-    columns[assignment.name] = Column { position, may_be_pending }
+    may_be_blank = course.is_remaining_exam(assignment)
+    if position is none and not may_be_blank { fail Problem.missing_column(assignment.name) }
+    columns[assignment.name] = Column { position, may_be_blank }
   }
 
   columns
@@ -205,12 +207,12 @@ fn read_item(
   columns: Map<Text, Column>,
   assignment: Assignment,
 ) -> Item {
-  claim every headings: List<Text>, exam: Text? {
+  claim every headings: List<Text> {
     if succeeds
         and row.size == headings.size
         and columns.get(assignment.name) is some(column)
-        and is_column_of(column, assignment.name, headings, exam) {
-      meaning.is_item_of(result, assignment, row, headings, exam)
+        and is_column_of(column, assignment.name, headings) {
+      meaning.is_item_of(result, assignment, row, headings, column.may_be_blank)
     }
   }
 
@@ -224,7 +226,7 @@ fn read_item(
   cell = if column.position is some(position) { unicode.trim(row[position]) } else { "" }
 
   // A blank could mean a zero, an excuse or an oversight, so don't guess.
-  if cell.is_empty() and not column.may_be_pending { fail Problem.blank_score(name) }
+  if cell.is_empty() and not column.may_be_blank { fail Problem.blank_score(student, name) }
   mark = read_mark(cell) else fail Problem.bad_score(name, cell)
   if mark is :scored(score) and score > assignment.limit() {
     fail Problem.over_limit(student, name, score, assignment.limit())
@@ -236,7 +238,8 @@ fn read_item(
 fn read_mark(cell: Str) -> Mark? {
   claim every mark: Mark { (result == mark) == meaning.says(cell, mark) }
 
-  if cell.is_empty() { return :pending }
-  if cell.lower_ascii() is "excused" | "ex" { return :excused }
+  word = cell.lower_ascii()
+  if word is "" | "to come" { return :pending }
+  if word is "excused" | "ex" { return :excused }
   :scored(try Points.of(try Number.read(cell)))
 }

@@ -50,6 +50,11 @@ test "excused work isn't read as a zero" {
     == [:excused, :scored(0), :excused]
 }
 
+test "any cell may say that the work is to come" {
+  cell = each("to come", " To Come ", "TO COME")
+  expect marks(header + "Ann,{cell},2,{cell}\nBo,1,2,3") == [:pending, :scored(2), :pending]
+}
+
 test "the remaining exam may be blank, or have no column" {
   expect marks(header + "Ann,1,2, ")[2] == :pending
   expect marks("Name,Étude,Mural\nAnn,1,2")[2] == :pending
@@ -59,7 +64,7 @@ test "nothing may be blank if the course has no remaining exam" {
   course = Course.read(rules.replace(`"remaining_exam": "Final",`, ""))
   expect read(header + "Ann,1,2,", course) fails SheetError {
     line: 2,
-    problem: :blank_score("Final"),
+    problem: :blank_score("Ann", "Final"),
   }
 
   expect read("Name,Étude,Mural\n", course) fails SheetError {
@@ -96,7 +101,7 @@ test "empty rows still count toward a mistake's line" {
 
 test "any other blank is refused" {
   expect problem(header + "Ann,1,,3")
-    == "line 2: the score for Mural is blank, so write a number or excused"
+    == "line 2: for Ann, the score for Mural is blank, so write a number, excused or to come"
   expect problem(header + " ,1,2,3") == "line 2: the student has no name"
 }
 
@@ -106,7 +111,7 @@ test "a name that can't be seen is no name" {
 }
 
 test "a score that's out of range, or would be rounded, is refused" {
-  cell = each("-1", "1000000.01", "7.125", "99999999999999999999", "80%", "B+", "1/2")
+  cell = each("-1", "1000000.01", "7.125", "99999999999999999999", "80%", "B+", "1/2", "to  come")
   expect students(header + "Ann,1,{cell},3") fails SheetError {
     line: 2,
     problem: :bad_score("Mural", _),

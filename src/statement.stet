@@ -1,4 +1,4 @@
-// What a student is told: the grade, its letter, and what each higher letter would take.
+// What a student is told: the grade, how low or high it can end, and what each letter would take.
 import ./grade { Grade }
 import ./letters { Letter, begins_at_zero, letter_for, letters_above }
 import ./target { Target }
@@ -6,16 +6,24 @@ import ./work { Item, Student }
 
 pub type Statement {
   pub readonly student: Text,
-  pub readonly grade: Grade,
-  pub readonly letter: Letter?,
+  pub readonly so_far: Standing,
   pub readonly outlook: Outlook?,
 }
+  claim if @outlook is some(outlook) {
+    target.has_all_pending(outlook.to_come, @so_far.grade.work())
+  }
+
+pub type Standing { pub readonly grade: Grade, pub readonly letter: Letter? }
   // Every grade has a letter, and there's no letter without a grade.
   claim (@letter is none) == (@grade.percent is none)
-  claim if @outlook is some(outlook) { target.has_all_pending(outlook.to_come, @grade.work()) }
 
 // This is only there while some work is still to come.
-pub data Outlook { to_come: List<Item>, goals: List<Goal> }
+pub data Outlook {
+  to_come: List<Item>,
+  with_zeros: Standing,
+  with_full_marks: Standing,
+  goals: List<Goal>,
+}
 
 // With no score, even full marks wouldn't earn the letter.
 pub data Goal { letter: Letter, score: Target? }
@@ -23,12 +31,10 @@ pub data Goal { letter: Letter, score: Target? }
 pub fn Statement.of(student: Student, letters: [Letter]) -> Statement {
   proved require begins_at_zero(letters)
   claim if succeeds {
-    result.student == student.name and result.grade.work() == student.work
+    result.student == student.name and result.so_far.grade.work() == student.work
   }
 
-  claim if succeeds and result.grade.percent is some(percent) {
-    result.letter == letter_for(letters, percent)
-  }
+  claim if succeeds { result.so_far.is_by(letters) }
 
   // There's an outlook whenever work is to come, and it's about all of that work.
   claim if succeeds {
@@ -40,26 +46,52 @@ pub fn Statement.of(student: Student, letters: [Letter]) -> Statement {
     }
   }
 
+  claim if succeeds and result.outlook is some(outlook) {
+    outlook.with_zeros.is_by(letters)
+      and outlook.with_full_marks.is_by(letters)
+      and target.is_range_of(
+        outlook.with_zeros.grade.percent, outlook.with_full_marks.grade.percent, student.work,
+      )
+  }
+
   // Each score is beside the letter that it's right for.
   claim if succeeds and result.outlook is some(outlook) {
-    outlook.goals.map(goal => goal.letter) == letters_above(letters, result.grade.percent)
+    outlook.goals.map(goal => goal.letter)
+        == letters_above(letters, outlook.with_zeros.grade.percent)
       and every goal in outlook.goals {
         target.is_right(goal.score, student.work, outlook.to_come, goal.letter.boundary)
       }
   }
 
-  grade = Grade.of(student.work)
-  letter = if grade.percent is some(percent) { letter_for(letters, percent) } else { none }
+  so_far = Standing.of(Grade.of(student.work), letters)
   to_come = target.find_pending(student.work)
   if to_come.is_empty() {
-    return Statement { student: student.name, grade, letter, outlook: none }
+    return Statement { student: student.name, so_far, outlook: none }
   }
 
-  higher = letters_above(letters, grade.percent)
+  with_zeros = Standing.of(target.final_grade(so_far.grade, :percent(0)), letters)
+  with_full_marks = Standing.of(target.final_grade(so_far.grade, :percent(100)), letters)
+  higher = letters_above(letters, with_zeros.grade.percent)
   var goals = List<Goal>()
   for aim in higher {
-    goals.push(Goal { letter: aim, score: target.score_needed(grade, to_come, aim.boundary) })
+    goals.push(Goal {
+      letter: aim,
+      score: target.score_needed(so_far.grade, to_come, aim.boundary),
+    })
   }
 
-  Statement { student: student.name, grade, letter, outlook: Outlook { to_come, goals } }
+  outlook = Outlook { to_come, with_zeros, with_full_marks, goals }
+  Statement { student: student.name, so_far, outlook }
+}
+
+fn Standing.of(take grade: Grade, letters: [Letter]) -> Standing {
+  proved require begins_at_zero(letters)
+  claim result.grade == old grade and result.is_by(letters)
+
+  letter = if grade.percent is some(percent) { letter_for(letters, percent) } else { none }
+  Standing { grade, letter }
+}
+
+spec fn Standing.is_by(self, letters: [Letter]) -> Bool {
+  if @grade.percent is some(percent) { @letter == letter_for(letters, percent) }
 }

@@ -152,6 +152,19 @@ pub spec fn misses_up_to(work: [Category], target: Target, boundary: Boundary) -
   }
 }
 
+// **Any scores from 0 to full marks give a final grade between these two.** Zeros give just the
+// first, and full marks the second.
+pub spec fn is_range_of(lowest: Percent?, highest: Percent?, work: [Category]) -> Bool {
+  every final: Grade {
+    if scores_at_most(work, final.work(), :percent(100)) {
+      is_in_order(lowest, final.percent)
+        and is_in_order(final.percent, highest)
+        and (if scores_at_most(work, final.work(), :points(0)) { final.percent == lowest })
+        and if scores_at_least(work, final.work(), :percent(100)) { final.percent == highest }
+    }
+  }
+}
+
 // Scores of at least the target give at least this grade, and those of at most the target at most
 // it.
 pub spec fn is_grade_for(percent: Percent?, work: [Category], target: Target) -> Bool {

@@ -157,12 +157,33 @@ def category_lines(category, row):
         yield f"{each['name']} {mark} {', '.join(note for note in notes if notes[note])}".strip()
 
 
-def outlook_lines(course, row, higher, goals):
-    """Checks the stated goals, and returns the lines that should give them."""
-    if not higher:
-        return ["There's no higher letter."]
+def letters_above(grade):
+    return [letter for letter in LETTERS if grade is None or grade < BOUNDARIES[letter]]
+
+
+def grade_line(label, grade):
+    if grade is None:
+        return f"{label}: none, as no work counts"
+    letter = next(letter for letter in LETTERS if grade >= BOUNDARIES[letter])
+    return f"{label}: {rounded_down(grade)} ({letter})"
+
+
+def outlook_lines(course, row, goals):
+    """Checks the stated goals, and returns the lines that should end the statement."""
     exam = course["remaining_exam"]
     [most] = [exact(a["points"]) for c in course["categories"] for a in c["assignments"] if a["name"] == exam]
+    lowest, highest = (exact_grade(course, {**row, exam: score}) for score in [0, most])
+    lines = [
+        grade_line("Final grade with 0 on all that's to come", lowest),
+        grade_line("Final grade with full marks on it", highest),
+    ]
+    higher = letters_above(lowest)
+    if not higher:
+        return lines + ["There's no higher letter."]
+    return lines + points_lines(course, row, higher, goals, exam, most)
+
+
+def points_lines(course, row, higher, goals, exam, most):
     lines = [f"Score needed on {exam}:"]
     for letter in reversed(higher):
         def earns(points):
@@ -183,21 +204,17 @@ def outlook_lines(course, row, higher, goals):
 
 def check_against_every_choice(course, student, row, text):
     """Compares every word of the statement. test/run.sh checks how they're spaced."""
-    grade = exact_grade(course, row)
-    higher = [letter for letter in LETTERS if grade is None or grade < BOUNDARIES[letter]]
-    letter = next((letter for letter in LETTERS if letter not in higher), None)
     exam_cell = row[course["remaining_exam"]]
     seen[{"": "a pending exam", "excused": "an excused exam"}.get(exam_cell, "a scored exam")] += 1
-    seen["no grade"] += grade is None
+    seen["no grade"] += exact_grade(course, row) is None
     seen["a weight of 0"] += any(category["weight"] == 0 for category in course["categories"])
 
     label = "Grade" if exam_cell else "Grade so far"
-    stated = "none, as no work counts" if grade is None else f"{rounded_down(grade)} ({letter})"
-    expected = [f"{student}, Course", f"{label}: {stated}"]
+    expected = [f"{student}, Course", grade_line(label, exact_grade(course, row))]
     for category in course["categories"]:
         expected += category_lines(category, row)
     if not exam_cell:
-        expected += outlook_lines(course, row, higher, stated_goals(text))
+        expected += outlook_lines(course, row, stated_goals(text))
     assert [" ".join(line.split()) for line in text.splitlines() if line] == expected, (text, expected)
 
 

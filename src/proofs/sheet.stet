@@ -4,19 +4,17 @@ part of sheet
 spec fn are_columns_of(columns: Map<Text, Column>, headings: [Text], course: Course) -> Bool {
   every rules in course.categories, assignment in rules.assignments {
     columns.get(assignment.name) is some(column)
-      and is_column_of(column, assignment.name, headings, course.remaining_exam)
+      and is_column_of(column, assignment.name, headings)
+      and column.may_be_blank == meaning.may_be_blank(assignment.name, course)
   }
 }
 
-spec fn is_column_of(column: Column, name: Str, headings: [Text], remaining_exam: Text?) -> Bool {
-  column.may_be_pending == (remaining_exam is some(exam) and is_same_name(exam, name))
-    and (every at in 1..headings.size {
-      is_same_name(headings[at], name) == (column.position == at)
-    })
+spec fn is_column_of(column: Column, name: Str, headings: [Text]) -> Bool {
+  (every at in 1..headings.size { is_same_name(headings[at], name) == (column.position == at) })
     and if column.position is some(at) {
       1 <= at < headings.size and is_same_name(headings[at], name)
     } else {
-      column.may_be_pending
+      column.may_be_blank
     }
 }
 
