@@ -23,6 +23,7 @@ pub spec fn is_filled(row: [List<u8>]) -> Bool {
 // **Each score is its own student's.** After the headings, each row gives one student, in order.
 pub spec fn is_class_of(students: [Student], rows: [List<Text>], course: Course) -> Bool {
   rows.size == students.size + 1
+    and rows[0].size > 1
     and are_headings_of(rows[0], course)
     and every at, student in students { is_student_of(student, rows[at + 1], rows[0], course) }
 }

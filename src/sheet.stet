@@ -14,6 +14,7 @@ pub type Problem =
   | malformed(csv.ErrorKind)
   | no_header
   | scores_for_names(assignment: Text)
+  | no_columns
   | blank_heading(column: Int)
   | unknown_column(Text)
   | repeated_column(Text)
@@ -34,6 +35,7 @@ fn describe(problem: Problem) -> LogLine {
     :malformed(kind) => "{kind.message()}"
     :no_header => "there are no headings"
     :scores_for_names(name) => "the first column is for the students' names, and not for {name}"
+    :no_columns => "there are no columns of scores"
     :blank_heading(column) => "column {column} has no heading"
     :unknown_column(name) => "the course has no assignment named {name}"
     :repeated_column(name) => "there are two columns for {name}"
@@ -139,11 +141,16 @@ data Column { position: Size?, may_be_blank: Bool }
 fn find_columns(headings: [Text], course: Course) -> Map<Text, Column> {
   proved require headings.size > 0
   claim if succeeds { are_columns_of(result, headings, course) }
-  claim if succeeds { meaning.are_headings_of(headings, course) }
+  claim if succeeds {
+    headings.size > 1 and meaning.are_headings_of(headings, course)
+  }
 
   assignments = course.assignments()
   known = Set.of(assignments.map(assignment => unicode.name_key(assignment.name)))
   if known.has(unicode.name_key(headings[0])) { fail Problem.scores_for_names(headings[0]) }
+
+  // In a bare list of names, the first student would be taken for a heading.
+  if headings.size == 1 { fail Problem.no_columns }
 
   var positions = Map<Text, Size>()
   for position in 1..headings.size {

@@ -160,6 +160,19 @@ test "the columns have to be the course's assignments" {
   expect problem("Name,Étude,Final\n") == "line 1: there's no column for Mural"
 }
 
+test "a bare list of names is refused, even if the exam is all that there is" {
+  expect problem(each("Ann\nBo\n", "Name")) == "line 1: there are no columns of scores"
+
+  only_exam = `
+    {"name": "Art", "remaining_exam": "Final", "letters": {"F": 0}, "categories": [
+      {"name": "Exam", "weight": 1, "assignments": [{"name": "Final", "points": 100}]}]}
+    `
+  expect read("Ann\nBo\n", Course.read(only_exam)) fails SheetError {
+    line: 1,
+    problem: :no_columns,
+  }
+}
+
 test "an assignment's scores aren't taken for the students' names" {
   expect problem("Final,Étude,Mural\n80,1,2")
     == "line 1: the first column is for the students' names, and not for Final"
