@@ -58,56 +58,72 @@ pub fn read(text: Str, course: Course) -> List<Student> {
 
   claim if succeeds { result.size > 0 and meaning.have_own_names(result) }
 
-  read_rows(text, course) catch csv.ParseError(e) {
-    fail SheetError { line: e.line, problem: :malformed(e.kind) }
-  }
-}
-
-fn read_rows(text: Str, course: Course) -> List<Student> {
-  claim every rows: List<List<Text>> {
-    if succeeds and meaning.are_rows_of(rows, text) { meaning.is_class_of(result, rows, course) }
-  }
-
-  claim if succeeds { result.size > 0 and meaning.have_own_names(result) }
-
-  var reader = csv.reader(text, ','), students = List<Student>(), names = Set<Text>()
-  if not next_filled_row(edit reader) { fail SheetError { line: 1, problem: :no_header } }
-  headings = reader.row
-  headings_line = reader.line
+  Table { rows, lines, damage } = read_table(text)
+  headings = rows.first() else fail (damage else SheetError { line: 1, problem: :no_header })
   columns = find_columns(headings, course) catch problem {
-    fail SheetError { line: headings_line, problem }
+    fail SheetError { line: lines[0], problem }
   }
 
-  spec table = meaning.table_of(text)
-  while next_filled_row(edit reader) {
-    invariant reader.separator_byte() == ',' and not reader.is_exact()
-    invariant students.size < table.size
-      and table[students.size + 1..] == meaning.filled_rows(reader.remaining())
-    invariant is_read_so_far(text, headings, students, course)
-    invariant every student in students { names.has(unicode.name_key(student.name)) }
-    decreases reader.remaining().size
-
-    if reader.row.size != headings.size {
-      fail SheetError { line: reader.line, problem: :malformed(:wrong_cell_count) }
+  var students = List<Student>(), names = Set<Text>()
+  for at in 1..rows.size {
+    invariant students.size == at - 1
+    invariant every i, student in students {
+      meaning.is_student_of(student, rows[i + 1], headings, course)
     }
 
-    student = read_student(reader.row, headings, columns, course) catch problem {
-      fail SheetError { line: reader.line, problem }
+    invariant every student in students { names.has(unicode.name_key(student.name)) }
+
+    line = lines[at]
+    if rows[at].size != headings.size {
+      fail SheetError { line, problem: :malformed(:wrong_cell_count) }
+    }
+
+    student = read_student(rows[at], headings, columns, course) catch problem {
+      fail SheetError { line, problem }
     }
 
     if not names.add(unicode.name_key(student.name)) {
-      fail SheetError { line: reader.line, problem: :repeated_student(student.name) }
+      fail SheetError { line, problem: :repeated_student(student.name) }
     }
 
-    proof row_is_read(text, headings, students, course, reader.row, student)
     students.push(student)
   }
 
-  if students.is_empty() {
-    fail SheetError { line: headings_line, problem: :no_students }
-  }
+  if damage is some(error) { fail error }
+  if students.is_empty() { fail SheetError { line: lines[0], problem: :no_students } }
 
   students
+}
+
+// The rows that aren't empty, and the line on which each starts. If the CSV is broken, they stop
+// there. That's kept for later, since a row above it may have an earlier mistake.
+data Table { rows: List<List<Text>>, lines: List<Size>, damage: SheetError? }
+
+fn read_table(text: Str) -> Table {
+  claim every row in result.rows { row.size > 0 }
+  claim every rows: List<List<Text>> {
+    if result.damage is none and meaning.are_rows_of(rows, text) { result.rows == rows }
+  }
+
+  var reader = csv.reader(text, ','), filled = List<List<Text>>(), lines = List<Size>()
+  spec table = meaning.table_of(text)
+  loop {
+    invariant reader.separator_byte() == ',' and not reader.is_exact()
+    invariant filled.size <= table.size
+      and table[filled.size..] == meaning.filled_rows(reader.remaining())
+    invariant is_read_so_far(text, filled)
+    decreases reader.remaining().size
+
+    has_row = next_filled_row(edit reader) catch e {
+      damage = SheetError { line: e.line, problem: :malformed(e.kind) }
+      return Table { rows: filled, lines, damage }
+    }
+
+    if not has_row { return Table { rows: filled, lines, damage: none } }
+    proof row_is_read(text, filled, reader.row)
+    filled.push(reader.row)
+    lines.push(reader.line)
+  }
 }
 
 // Like `reader.next()`, but it skips empty rows, which a spreadsheet saves as lines of commas.

@@ -188,6 +188,14 @@ test "a student has just one row, with a cell for each column" {
   }
 }
 
+test "broken CSV is reported where it is, unless a mistake comes before it" {
+  for i, above in ["", header, header + "Ann,1,2,3\n"] {
+    expect problem(above + "\"Bo,1,2,3") == "line {i + 1}: {csv.ErrorKind.unclosed_quote.message()}"
+  }
+
+  expect problem(header + " ,1,2,3\n\"Bo,1,2,3") == "line 2: the student has no name"
+}
+
 data DrawnRow { etude: Points?, mural: Points?, final: Mark, follows_empty_row: Bool }
 
 fn scored_or_excused(points: Points?) -> Mark {

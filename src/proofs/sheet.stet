@@ -18,33 +18,21 @@ spec fn is_column_of(column: Column, name: Str, headings: [Text]) -> Bool {
     }
 }
 
-// The first rows have given these headings and students.
-spec fn is_read_so_far(text: Str, headings: [Text], students: [Student], course: Course) -> Bool {
+// These are the text's first rows.
+spec fn is_read_so_far(text: Str, first: [List<Text>]) -> Bool {
   every rows: List<List<Text>> {
-    if meaning.are_rows_of(rows, text) {
-      students.size < rows.size
-        and rows[0] == headings
-        and meaning.is_class_of(students, rows[..students.size + 1], course)
-    }
+    if meaning.are_rows_of(rows, text) { first.size <= rows.size and rows[..first.size] == first }
   }
 }
 
-proof fn row_is_read(
-  text: Str,
-  headings: [Text],
-  students: [Student],
-  course: Course,
-  row: [Text],
-  student: Student,
-) {
+proof fn row_is_read(text: Str, first: [List<Text>], row: List<Text>) {
   spec table = meaning.table_of(text)
-  spec at = students.size + 1
+  spec at = first.size
 
-  require is_read_so_far(text, headings, students, course)
+  require is_read_so_far(text, first)
   require at < table.size, csv.has_same_cells([row], [table[at]])
-  require meaning.is_student_of(student, row, headings, course)
 
-  claim is_read_so_far(text, headings, students + [student], course)
+  claim is_read_so_far(text, first + [row])
 
   // The reader's row and the text's have the same bytes, so they're the same row.
   prove every rows: List<List<Text>> {
