@@ -1,4 +1,4 @@
-// gradebook [--student NAME] COURSE SCORES
+// gradebook [--in-progress] [--student NAME] COURSE SCORES
 //
 // Prints a statement for each student.
 import cli
@@ -11,15 +11,19 @@ import ./sheet
 import ./statement { Statement }
 import ./work { Student }
 
-// Prints each student's grade, what was dropped, and the exam score needed for each higher letter.
+// Prints each student's grade, what was dropped, and what each letter takes on the work to come.
 data Options {
-  course: cli.File,  // the categories, weights, drops and letters, as JSON
-  scores: cli.File,  // a row for each student, as CSV
-  student: Text?,    // print only this student's statement
+  course: cli.File,   // the categories, weights, drops and letters, as JSON
+  scores: cli.File,   // a row for each student, as CSV
+  student: Text?,     // print only this student's statement
+  in_progress: Bool,  // if nobody has a number for an assignment, its blanks are to come
 }
 
 Options is cli.Cli {
-  course as "COURSE", scores as "SCORES", student as "--student NAME"
+  course as "COURSE",
+  scores as "SCORES",
+  student as "--student NAME",
+  in_progress as "--in-progress"
 }
 
 table Fault   | exit_code: u8 {
@@ -70,7 +74,7 @@ fn run(options: Options) {
   // Statements are made for the students who were asked for, in the order that they were read with
   // this course, and by its letters.
   claim before Statement.of(student, letters) {
-    any sheet.read(_, course) returned students {
+    any sheet.read(_, course, _) returned students {
       asked_for(students, options.student).get(Statement.of.calls.size) == student
         and letters == course.letters
     }
@@ -78,7 +82,7 @@ fn run(options: Options) {
 
   // None of them is left out.
   claim if succeeds {
-    any sheet.read(_, _) returned students {
+    any sheet.read(_, _, _) returned students {
       Statement.of.calls.size == asked_for(students, options.student).size
     }
   }
@@ -87,13 +91,16 @@ fn run(options: Options) {
   claim if succeeds { Statement.of.calls.size > 0 }
   claim if succeeds { io.printed() is some(output) and output.size > 0 }
 
+  // More blanks are allowed just when the teacher asks for that.
+  claim before sheet.read(_, _, in_progress) { in_progress == options.in_progress }
+
   rules = read_file(options.course)
   course = Course.read(rules) catch e {
     fail Failure { fault: :bad_input, message: "{options.course}: {e}" }
   }
 
   scores = read_file(options.scores)
-  students = sheet.read(scores, course) catch e {
+  students = sheet.read(scores, course, options.in_progress) catch e {
     fail Failure { fault: :bad_input, message: "{options.scores}: {e}" }
   }
 

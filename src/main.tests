@@ -368,3 +368,107 @@ test "if even zeros would give no grade, every letter is out of reach" with scen
     expect run_with_files(seminar, scores) == CommandResult { stdout }
   })
 }
+
+test "in the middle of term, work that nobody has done is to come" with scenarios {
+  with_example(() => {
+    scores = "Student,Cells,Plants,Genes,Midterm\nAda,2,30,,70\nBen,10,48,ex,95\n"
+    stdout = """
+      Ada, Biology
+      Grade so far: 66.00% (D)
+
+      Homework (weight 40): 30 of 50, 60.00%
+        Cells    2 of 10  dropped
+        Plants  30 of 50
+        Genes    to come
+        Lab      to come  protected
+
+      Exams (weight 60): 70 of 100, 70.00%
+        Midterm  70 of 100
+        Final      to come
+
+      Final grade with 0 on all that's to come: 37.00% (F)
+      Final grade with full marks on it: 83.47% (B)
+
+      Score needed on each of the 3 assignments to come:
+        D           54%
+        C           76%
+        B           95%
+        A  out of reach
+
+      ------------------------------------------------------------
+
+      Ben, Biology
+      Grade so far: 97.00% (A)
+
+      Homework (weight 40): 10 of 10, 100.00%
+        Cells   10 of 10
+        Plants  48 of 50  dropped
+        Genes    excused
+        Lab      to come  protected
+
+      Exams (weight 60): 95 of 100, 95.00%
+        Midterm  95 of 100
+        Final      to come
+
+      Final grade with 0 on all that's to come: 57.50% (F)
+      Final grade with full marks on it: 98.50% (A)
+
+      Score needed on each of the 2 assignments to come:
+        D   7%
+        C  32%
+        B  57%
+        A  82%
+
+      """
+    expect run_with_files(biology_with_lab, scores, "--in-progress") == CommandResult { stdout }
+  })
+}
+
+test "before any work is done, there's a range and a target but no grade" with scenarios {
+  with_example(() => {
+    scores = "Student,Talk 1\nAda,\n"
+    stdout = """
+      Ada, Seminar
+      Grade so far: none, as no work counts
+
+      Talks (weight 1): no scores, so it's left out
+        Talk 1  to come
+        Talk 2  to come
+
+      Practice (weight 0): no scores, so it's left out
+        Draft  to come
+
+      Final grade with 0 on all that's to come: 0.00% (Fail)
+      Final grade with full marks on it: 100.00% (Pass)
+
+      Score needed on each of the 3 assignments to come:
+        Pass  59%
+
+      """
+    expect run_with_files(seminar, scores, "--in-progress") == CommandResult { stdout }
+  })
+}
+
+fn sheet_mistake(message: Str) -> CommandResult {
+  CommandResult { exit_code: 1, stderr: "gradebook: scores.csv: {message}\n" }
+}
+
+test "a blank needs --in-progress, and no number in anyone's row" with scenarios {
+  with_example(() => {
+    headings = "Student,Cells,Plants,Genes,Lab,Midterm,Final\n"
+    advice = "is blank, so write a number, excused or to come"
+    expect run_with_files(biology_with_lab, headings + "Ada,2,30,,ex,70,\nBen,10,48,,ex,95,\n")
+      == sheet_mistake("line 2: for Ada, the score for Genes {advice}")
+
+    scores = headings + "Ada,2,,,,70,\nBen,10,0,,,95,\n"
+    expect run_with_files(biology_with_lab, scores, "--in-progress --student {each("Ada", "Ben")}")
+      == sheet_mistake("line 2: for Ada, the score for Plants {advice}")
+  })
+}
+
+test "a bare list of names is a mistake, even with --in-progress" with scenarios {
+  with_example(() => {
+    expect run_with_files(biology_with_lab, "Ada\nBen\n", "--in-progress")
+      == sheet_mistake("line 1: there are no columns of scores")
+  })
+}

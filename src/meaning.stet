@@ -40,43 +40,54 @@ pub spec fn is_student_of(student: Student, row: [Text], headings: [Text], cours
         and category.allowance == rules.drops
         and category.items.size == rules.assignments.size
         and every i, assignment in rules.assignments {
-          is_item_of(
-            category.items[i],
-            assignment,
-            row,
-            headings,
-            may_be_blank(assignment.name, course),
-          )
+          is_item_of(category.items[i], assignment, row, headings)
         }
     }
 }
 
 // **Protected work is protected, and a mark comes from the assignment's own column.** With no such
-// column it's to come, and that's only accepted where a blank would be.
-pub spec fn is_item_of(
-  item: Item,
-  assignment: Assignment,
-  row: [Text],
-  headings: [Text],
-  allows_blank: Bool,
-) -> Bool {
+// column, it's to come.
+pub spec fn is_item_of(item: Item, assignment: Assignment, row: [Text], headings: [Text]) -> Bool {
   item.name == assignment.name
     and item.possible == assignment.points
     and item.is_protected == assignment.protected
     and is_within_limit(item.mark, assignment)
     and row.size == headings.size
     and (every at in 1..headings.size {
-      if is_same_name(headings[at], assignment.name) {
-        cell = unicode.trim(row[at])
-        says(cell, item.mark) and (allows_blank or cell != "")
-      }
+      if is_same_name(headings[at], assignment.name) { says(unicode.trim(row[at]), item.mark) }
     })
-    and ((allows_blank and item.mark is :pending)
+    and (item.mark is :pending
       or any at in 1..headings.size { is_same_name(headings[at], assignment.name) })
 }
 
-pub spec fn may_be_blank(name: Str, course: Course) -> Bool {
-  course.remaining_exam is some(exam) and is_same_name(exam, name)
+// **Every student has something written for each assignment,** unless it's one that may be blank.
+pub spec fn are_blanks_allowed(rows: [List<Text>], course: Course, in_progress: Bool) -> Bool {
+  every r in 1..rows.size, rules in course.categories, assignment in rules.assignments {
+    is_written(assignment.name, rows[r], rows[0])
+      or may_be_blank(assignment.name, rows, course, in_progress)
+  }
+}
+
+pub spec fn is_written(name: Str, row: [Text], headings: [Text]) -> Bool {
+  row.size == headings.size and any at in 1..headings.size {
+    is_same_name(headings[at], name) and unicode.trim(row[at]) != ""
+  }
+}
+
+// The remaining exam always may. With --in-progress, so may any for which nobody has a number.
+pub spec fn may_be_blank(name: Str, rows: [List<Text>], course: Course, in_progress: Bool) -> Bool {
+  if course.remaining_exam is some(exam) and is_same_name(exam, name) { return true }
+  in_progress and rows.size > 0 and every at in 1..rows[0].size {
+    if is_same_name(rows[0][at], name) { not has_number_in(rows, at) }
+  }
+}
+
+pub spec fn has_number_in(rows: [List<Text>], column: Int) -> Bool {
+  any r in 1..rows.size {
+    rows[r].size == rows[0].size
+      and 0 <= column < rows[r].size
+      and Number.read(unicode.trim(rows[r][column])) is not none
+  }
 }
 
 // **An excused cell is excused,** and neither it nor work to come is ever a score.

@@ -51,16 +51,19 @@ fn describe(problem: Problem) -> LogLine {
   }
 }
 
-pub fn read(text: Str, course: Course) -> List<Student> {
+pub fn read(text: Str, course: Course, in_progress: Bool = false) -> List<Student> {
   claim every rows: List<List<Text>> {
-    if succeeds and meaning.are_rows_of(rows, text) { meaning.is_class_of(result, rows, course) }
+    if succeeds and meaning.are_rows_of(rows, text) {
+      meaning.is_class_of(result, rows, course)
+        and meaning.are_blanks_allowed(rows, course, in_progress)
+    }
   }
 
   claim if succeeds { result.size > 0 and meaning.have_own_names(result) }
 
   Table { rows, lines, damage } = read_table(text)
   headings = rows.first() else fail (damage else SheetError { line: 1, problem: :no_header })
-  columns = find_columns(headings, course) catch problem {
+  columns = find_columns(rows, course, in_progress) catch problem {
     fail SheetError { line: lines[0], problem }
   }
 
@@ -69,6 +72,7 @@ pub fn read(text: Str, course: Course) -> List<Student> {
     invariant students.size == at - 1
     invariant every i, student in students {
       meaning.is_student_of(student, rows[i + 1], headings, course)
+        and keeps_to(columns, rows[i + 1], course)
     }
 
     invariant every student in students { names.has(unicode.name_key(student.name)) }
@@ -149,18 +153,20 @@ fn next_filled_row(edit reader: csv.Reader) -> Bool {
   false
 }
 
-// Where an assignment's scores are. Only the remaining exam can be without a position.
+// Where an assignment's scores are. Only one that may be blank can be without a position.
 data Column { position: Size?, may_be_blank: Bool }
 
 // Returns each assignment's column, by the name that the course gives it. A column that the course
 // doesn't know is refused, since its scores would otherwise be left out of every grade.
-fn find_columns(headings: [Text], course: Course) -> Map<Text, Column> {
-  proved require headings.size > 0
-  claim if succeeds { are_columns_of(result, headings, course) }
+fn find_columns(rows: [List<Text>], course: Course, in_progress: Bool) -> Map<Text, Column> {
+  proved require rows.size > 0, rows[0].size > 0
+  claim if succeeds { are_columns_of(result, rows[0], course) }
+  claim if succeeds { allow_right_blanks(result, rows, course, in_progress) }
   claim if succeeds {
-    headings.size > 1 and meaning.are_headings_of(headings, course)
+    rows[0].size > 1 and meaning.are_headings_of(rows[0], course)
   }
 
+  headings = rows[0]
   assignments = course.assignments()
   known = Set.of(assignments.map(assignment => unicode.name_key(assignment.name)))
   if known.has(unicode.name_key(headings[0])) { fail Problem.scores_for_names(headings[0]) }
@@ -189,16 +195,27 @@ fn find_columns(headings: [Text], course: Course) -> Map<Text, Column> {
     invariant every earlier in assignments[..i] { columns.has(earlier.name) }
     invariant every name, column in columns {
       is_column_of(column, name, headings)
-        and column.may_be_blank == meaning.may_be_blank(name, course)
+        and column.may_be_blank == meaning.may_be_blank(name, rows, course, in_progress)
     }
 
     position = positions.get(unicode.name_key(assignment.name))
     may_be_blank = course.is_remaining_exam(assignment)
+      or (in_progress and not (position is some(at) and has_number(rows, at)))
     if position is none and not may_be_blank { fail Problem.missing_column(assignment.name) }
     columns[assignment.name] = Column { position, may_be_blank }
   }
 
   columns
+}
+
+// A row of another width is a mistake of its own, and its cells may be under the wrong headings.
+fn has_number(rows: [List<Text>], position: Size) -> Bool {
+  proved require rows.size > 0, position < rows[0].size
+  claim result == meaning.has_number_in(rows, position)
+
+  rows[1..].any(row => {
+    row.size == rows[0].size and Number.read(unicode.trim(row[position])) is not none
+  })
 }
 
 fn read_student(
@@ -210,6 +227,7 @@ fn read_student(
   require row.size == headings.size
   proved require are_columns_of(columns, headings, course)
   claim if succeeds { meaning.is_student_of(result, row, headings, course) }
+  claim if succeeds { keeps_to(columns, row, course) }
 
   name = unicode.trim(row[0])
   if name.is_blank() { fail Problem.no_name }
@@ -235,7 +253,7 @@ fn read_item(
         and row.size == headings.size
         and columns.get(assignment.name) is some(column)
         and is_column_of(column, assignment.name, headings) {
-      meaning.is_item_of(result, assignment, row, headings, column.may_be_blank)
+      meaning.is_item_of(result, assignment, row, headings) and is_cell_allowed(column, row)
     }
   }
 

@@ -250,3 +250,44 @@ test "empty rows make no difference, whatever their place and shape" (empty_rows
 
   expect students(lines.join("")) == expected
 }
+
+fn marks_in_progress(text: Str) -> List<List<Mark>> {
+  read(text, Course.read(rules), in_progress: true).map(student => marks_of(student))
+}
+
+test "in progress, a column is refused just when it has both a blank and a number" {
+  cells = ["", " ", "to come", "ex", "0", "7.5"]
+  meant: List<Mark> = [:pending, :pending, :pending, :excused, :scored(0), :scored(7.5)]
+  (ann, bo) = (each(0..6), each(0..6))
+  text = "Name,Mural,Final\nAnn,{cells[ann]},\nBo,{cells[bo]},80"
+  if ann < 2 and bo >= 4 {
+    expect marks_in_progress(text) fails SheetError {
+      line: 2,
+      problem: :blank_score("Ann", "Mural"),
+    }
+  } else if bo < 2 and ann >= 4 {
+    expect marks_in_progress(text) fails SheetError {
+      line: 3,
+      problem: :blank_score("Bo", "Mural"),
+    }
+  } else {
+    expect marks_in_progress(text)
+      == [[:pending, meant[ann], :pending], [:pending, meant[bo], :scored(80)]]
+  }
+}
+
+test "in progress, the first mistake is still the one that's reported" {
+  expect marks_in_progress(header + "Ann,1,,\nBo,B+,,\nCy,1,2,\n\"Di") fails SheetError {
+    line: 2,
+    problem: :blank_score("Ann", "Mural"),
+  }
+
+  // None of these rows gives the mural a number, so Ann's blank isn't blamed.
+  row = each("Lee, Bo,1,,", "Bo", "Bo,1,B+,", "\"Bo,1,2,")
+  expect marks_in_progress(header + "Ann,1,,\n{row}") fails SheetError { line: 3, .. }
+}
+
+test "a heading or a name that's a number isn't a score" {
+  course = Course.read(rules.replace("Mural", "2"))
+  expect marks_of(read("Id,2\n17,", course, in_progress: true)[0]) == [:pending, :pending, :pending]
+}

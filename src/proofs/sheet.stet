@@ -3,9 +3,7 @@ part of sheet
 
 spec fn are_columns_of(columns: Map<Text, Column>, headings: [Text], course: Course) -> Bool {
   every rules in course.categories, assignment in rules.assignments {
-    columns.get(assignment.name) is some(column)
-      and is_column_of(column, assignment.name, headings)
-      and column.may_be_blank == meaning.may_be_blank(assignment.name, course)
+    columns.get(assignment.name) is some(column) and is_column_of(column, assignment.name, headings)
   }
 }
 
@@ -16,6 +14,28 @@ spec fn is_column_of(column: Column, name: Str, headings: [Text]) -> Bool {
     } else {
       column.may_be_blank
     }
+}
+
+spec fn allow_right_blanks(
+  columns: Map<Text, Column>,
+  rows: [List<Text>],
+  course: Course,
+  in_progress: Bool,
+) -> Bool {
+  every name, column in columns {
+    column.may_be_blank == meaning.may_be_blank(name, rows, course, in_progress)
+  }
+}
+
+spec fn keeps_to(columns: Map<Text, Column>, row: [Text], course: Course) -> Bool {
+  every rules in course.categories, assignment in rules.assignments {
+    columns.get(assignment.name) is some(column) and is_cell_allowed(column, row)
+  }
+}
+
+spec fn is_cell_allowed(column: Column, row: [Text]) -> Bool {
+  column.may_be_blank
+    or (column.position is some(at) and at < row.size and unicode.trim(row[at]) != "")
 }
 
 // These are the text's first rows.
