@@ -2,7 +2,7 @@
 """Runs the built program, $PROGRAM, on random classes, and checks what it prints.
 
 A small course's statements are checked against every choice of drops. A large one is checked by
-giving each student the exam score that their statement names, and then one point less.
+giving each student the scores that their statement names, and then one point or one percent less.
 """
 import collections
 import csv
@@ -53,22 +53,51 @@ def random_row(course, exam_is_to_come=True, in_halves=False):
     return {**row, course["remaining_exam"]: ""} if exam_is_to_come else row
 
 
+def assignments(course):
+    return [each for category in course["categories"] for each in category["assignments"]]
+
+
+def mid_term_rows(course, count):
+    """Nobody has done half of the assignments, and one of those has no column. Some have extensions."""
+    names = [each["name"] for each in assignments(course)]
+    future = rng.sample(names, len(names) // 2)
+    rows = [random_row(course, exam_is_to_come=False) for _ in range(count)]
+    for row, name in itertools.product(rows, names):
+        if name in future[:1]:
+            del row[name]
+        elif rng.random() < 0.05:
+            row[name] = "to come"
+        elif name in future and row[name] != "excused":
+            row[name] = ""
+    return rows
+
+
+def to_come(course, row):
+    """Returns the points of each assignment to come, by its name."""
+    return {a["name"]: exact(a["points"]) for a in assignments(course) if row.get(a["name"], "") in ("", "to come")}
+
+
+def finished(course, row, percent):
+    return {**row, **{name: short(math.ceil(most * percent) / 100) for name, most in to_come(course, row).items()}}
+
+
 def exact(number):
     return Fraction(str(number))
 
 
-def run(course, rows):
+def run(course, rows, *options):
     with open("course.json", "w") as file:
         json.dump(course, file)
     with open("scores.csv", "w", newline="") as file:
         writer = csv.DictWriter(file, ["Student", *rng.sample(list(rows[0]), len(rows[0]))])
         writer.writeheader()
         writer.writerows({"Student": f"s{n}", **row} for n, row in enumerate(rows))
-    return subprocess.run([os.environ["PROGRAM"], "course.json", "scores.csv"], capture_output=True, text=True)
+    command = [os.environ["PROGRAM"], *options, "course.json", "scores.csv"]
+    return subprocess.run(command, capture_output=True, text=True)
 
 
-def statements(course, rows):
-    result = run(course, rows)
+def statements(course, rows, *options):
+    result = run(course, rows, *options)
     assert result.returncode == 0, result.stderr
     texts = result.stdout.split("-" * 60)
     assert len(texts) == len(rows)
@@ -81,12 +110,12 @@ def stated_grade(text):
 
 
 def stated_goals(text):
-    found = re.findall(r"^  (\S+) +([\d.]+|out) of", text.partition("Score needed")[2], re.M)
+    found = re.findall(r"^  (\S+) +([\d.]+|out)(?: of|%)", text.partition("Score needed")[2], re.M)
     return {letter: None if score == "out" else Fraction(score) for letter, score in found}
 
 
 def scored(category, row):
-    return [each for each in category["assignments"] if row[each["name"]] not in ("", "excused")]
+    return [each for each in category["assignments"] if row[each["name"]] not in ("", "to come", "excused")]
 
 
 def totals(kept, row):
@@ -170,9 +199,7 @@ def grade_line(label, grade):
 
 def outlook_lines(course, row, goals):
     """Checks the stated goals, and returns the lines that should end the statement."""
-    exam = course["remaining_exam"]
-    [most] = [exact(a["points"]) for c in course["categories"] for a in c["assignments"] if a["name"] == exam]
-    lowest, highest = (exact_grade(course, {**row, exam: score}) for score in [0, most])
+    lowest, highest = (exact_grade(course, finished(course, row, percent)) for percent in [0, 100])
     lines = [
         grade_line("Final grade with 0 on all that's to come", lowest),
         grade_line("Final grade with full marks on it", highest),
@@ -180,7 +207,27 @@ def outlook_lines(course, row, goals):
     higher = letters_above(lowest)
     if not higher:
         return lines + ["There's no higher letter."]
-    return lines + points_lines(course, row, higher, goals, exam, most)
+    pending = list(to_come(course, row).items())
+    if len(pending) == 1:
+        return lines + points_lines(course, row, higher, goals, *pending[0])
+    return lines + percent_lines(course, row, higher, goals)
+
+
+def percent_lines(course, row, higher, goals):
+    lines = [f"Score needed on each of the {len(to_come(course, row))} assignments to come:"]
+    for letter in reversed(higher):
+        def earns(percent):
+            return letter not in letters_above(exact_grade(course, finished(course, row, percent)))
+
+        percent = goals[letter]
+        if percent is None:
+            assert not earns(100), (course, row, letter)
+            lines.append(f"{letter} out of reach")
+        else:
+            assert percent in range(1, 101) and earns(percent) and not earns(percent - 1), (course, row, letter)
+            seen["a target in percent"] += 1
+            lines.append(f"{letter} {percent}%")
+    return lines
 
 
 def points_lines(course, row, higher, goals, exam, most):
@@ -204,16 +251,16 @@ def points_lines(course, row, higher, goals, exam, most):
 
 def check_against_every_choice(course, student, row, text):
     """Compares every word of the statement. test/run.sh checks how they're spaced."""
-    exam_cell = row[course["remaining_exam"]]
+    exam_cell = row[course["remaining_exam"]].replace("to come", "")
     seen[{"": "a pending exam", "excused": "an excused exam"}.get(exam_cell, "a scored exam")] += 1
     seen["no grade"] += exact_grade(course, row) is None
     seen["a weight of 0"] += any(category["weight"] == 0 for category in course["categories"])
 
-    label = "Grade" if exam_cell else "Grade so far"
+    label = "Grade so far" if to_come(course, row) else "Grade"
     expected = [f"{student}, Course", grade_line(label, exact_grade(course, row))]
     for category in course["categories"]:
         expected += category_lines(category, row)
-    if not exam_cell:
+    if to_come(course, row):
         expected += outlook_lines(course, row, stated_goals(text))
     assert [" ".join(line.split()) for line in text.splitlines() if line] == expected, (text, expected)
 
@@ -231,6 +278,27 @@ def check_promises_are_kept(course, rows):
         finals = statements(course, [{**row, exam: short(score - shortfall)} for row, _, score in promises])
         for (_, letter, _), text in zip(promises, finals):
             assert (BOUNDARIES[stated_grade(text)[1]] >= BOUNDARIES[letter]) == (shortfall == 0), text
+
+
+def check_mid_term_promises_are_kept(course, rows):
+    texts = statements(course, rows, "--in-progress")
+    for percent, label in [(0, "0 on all that's to come"), (100, "full marks on it")]:
+        for text, final in zip(texts, statements(course, [finished(course, row, percent) for row in rows])):
+            grade, letter = stated_grade(final)
+            assert f"Final grade with {label}: {rounded_down(grade)} ({letter})\n" in text, (text, final)
+
+    promises = [
+        (row, letter, percent)
+        for row, text in zip(rows, texts)
+        for letter, percent in stated_goals(text).items()
+        if percent is not None
+    ]
+    assert len(promises) > 1000
+    boundaries = course["letters"]
+    for shortfall in [0, 1]:
+        finals = statements(course, [finished(course, row, percent - shortfall) for row, _, percent in promises])
+        for (_, letter, _), text in zip(promises, finals):
+            assert (boundaries[stated_grade(text)[1]] >= boundaries[letter]) == (shortfall == 0), text
 
 
 def check_limits(course):
@@ -266,8 +334,15 @@ for number in range(80):
     for n, (row, text) in enumerate(zip(rows, statements(small, rows))):
         check_against_every_choice(small, f"s{n}", row, text)
 
+for _ in range(30):
+    small = random_course(rng.randint(1, 3), 5, 3)
+    rows = mid_term_rows(small, 8)
+    blanks = {each["name"]: "" for each in assignments(small)}
+    for n, (row, text) in enumerate(zip(rows, statements(small, rows, "--in-progress"))):
+        check_against_every_choice(small, f"s{n}", {**blanks, **row}, text)
+
 # A change to the drawing mustn't lose one of the rarer cases unnoticed.
-assert len(seen) == 8 and min(seen.values()) >= 10, seen
+assert len(seen) == 9 and min(seen.values()) >= 10, seen
 
 large = random_course(6, most_assignments=60, most_drops=15)
 large["categories"].append({"name": "Exam", "weight": 50, "assignments": [{"name": "Final", "points": 200}]})
@@ -276,3 +351,11 @@ check_promises_are_kept(large, [random_row(large) for _ in range(500)])
 
 for _ in range(20):
     check_limits(random_course(rng.randint(1, 3), 6, 3))
+
+# A class of 300, with 40 assignments half done and ten letters.
+term = random_course(5, most_assignments=1, most_drops=0)
+for c, category in enumerate(term["categories"]):
+    category["drops"] = 2
+    category["assignments"] += [{"name": f"a{c}.{a}", "points": rng.choice(POINTS)} for a in range(1, 8)]
+term["letters"] = {"F": 0, **{f"L{boundary}": boundary for boundary in range(50, 95, 5)}}
+check_mid_term_promises_are_kept(term, mid_term_rows(term, 300))
