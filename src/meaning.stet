@@ -69,9 +69,11 @@ pub spec fn are_blanks_allowed(rows: [List<Text>], course: Course, in_progress: 
 }
 
 pub spec fn is_written(name: Str, row: [Text], headings: [Text]) -> Bool {
-  row.size == headings.size and any at in 1..headings.size {
-    is_same_name(headings[at], name) and unicode.trim(row[at]) != ""
-  }
+  row.size == headings.size
+    and (any at in 1..headings.size { is_same_name(headings[at], name) })
+    and every at in 1..headings.size {
+      if is_same_name(headings[at], name) { unicode.trim(row[at]) != "" }
+    }
 }
 
 // The remaining exam always may. With --in-progress, so may any for which nobody has a number.
@@ -88,6 +90,26 @@ pub spec fn has_number_in(rows: [List<Text>], column: Int) -> Bool {
       and 0 <= column < rows[r].size
       and Number.read(unicode.trim(rows[r][column])) is not none
   }
+}
+
+// **A forgotten score can't pass for work to come.** Once anyone has a number in a column that
+// isn't the remaining exam's, no blank there is allowed, with or without --in-progress.
+pub proof fn no_score_is_forgotten(
+  rows: [List<Text>],
+  course: Course,
+  in_progress: Bool,
+  column: Size,
+  scored: Size,
+  blank: Size,
+) {
+  require 1 <= scored < rows.size, 1 <= blank < rows.size, 1 <= column < rows[0].size
+  require rows[scored].size == rows[0].size, rows[blank].size == rows[0].size
+  require has_assignment(course.categories, rows[0][column])
+  require not (course.remaining_exam is some(exam) and is_same_name(exam, rows[0][column]))
+  require Number.read(unicode.trim(rows[scored][column])) is not none
+  require unicode.trim(rows[blank][column]) == ""
+
+  claim not are_blanks_allowed(rows, course, in_progress)
 }
 
 // **An excused cell is excused,** and neither it nor work to come is ever a score.

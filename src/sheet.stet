@@ -72,7 +72,10 @@ pub fn read(text: Str, course: Course, in_progress: Bool = false) -> List<Studen
     invariant students.size == at - 1
     invariant every i, student in students {
       meaning.is_student_of(student, rows[i + 1], headings, course)
-        and keeps_to(columns, rows[i + 1], course)
+    }
+
+    invariant every r in 1..at {
+      rows[r].size == headings.size and keeps_to(columns, rows[r], course)
     }
 
     invariant every student in students { names.has(unicode.name_key(student.name)) }
@@ -96,6 +99,8 @@ pub fn read(text: Str, course: Course, in_progress: Bool = false) -> List<Studen
   if damage is some(error) { fail error }
   if students.is_empty() { fail SheetError { line: lines[0], problem: :no_students } }
 
+  prove meaning.is_class_of(students, rows, course)
+  proof blanks_are_allowed(columns, rows, course, in_progress)
   students
 }
 

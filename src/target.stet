@@ -50,11 +50,14 @@ pub fn final_grade(so_far: Grade, target: Target) -> Grade {
     Average.best(with_scores(average.category, target))
   }))
 
+  proof all_are_scored(so_far.work(), grade.work(), target)
   proof one_grade_decides(so_far.work(), target, grade)
   grade
 }
 
 fn with_scores(take category: Category, target: Target) -> Category {
+  claim is_scored_at(old category, result, target)
+
   for edit item in category.items {
     if item.mark is :pending { item.mark = :scored(target.score(item.possible)) }
   }

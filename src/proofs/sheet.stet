@@ -38,6 +38,21 @@ spec fn is_cell_allowed(column: Column, row: [Text]) -> Bool {
     or (column.position is some(at) and at < row.size and unicode.trim(row[at]) != "")
 }
 
+proof fn blanks_are_allowed(
+  columns: Map<Text, Column>,
+  rows: [List<Text>],
+  course: Course,
+  in_progress: Bool,
+) {
+  require rows.size > 0, are_columns_of(columns, rows[0], course)
+  require allow_right_blanks(columns, rows, course, in_progress)
+  require every r in 1..rows.size {
+    rows[r].size == rows[0].size and keeps_to(columns, rows[r], course)
+  }
+
+  claim meaning.are_blanks_allowed(rows, course, in_progress)
+}
+
 // These are the text's first rows.
 spec fn is_read_so_far(text: Str, first: [List<Text>]) -> Bool {
   every rows: List<List<Text>> {

@@ -1,6 +1,30 @@
 // Since raising a score never lowers a grade, one try settles all the scores on each side of it.
 part of target
 
+spec fn is_scored_at(category: Category, final: Category, target: Target) -> Bool {
+  final.weight == category.weight
+    and final.allowance == category.allowance
+    and final.items.size == category.items.size
+    and every i, item in category.items {
+      done = final.items[i]
+      done.possible == item.possible
+        and done.is_protected == item.is_protected
+        and if item.mark is :pending {
+          done.mark is :scored(score)
+            and is_at_least(score, item.possible, target)
+            and is_at_most(score, item.possible, target)
+        } else {
+          done.mark == item.mark
+        }
+    }
+}
+
+proof fn all_are_scored(work: [Category], final: [Category], target: Target) {
+  require work.size == final.size
+  require every c, category in work { is_scored_at(category, final[c], target) }
+  claim scores_exactly(work, final, target)
+}
+
 proof fn one_grade_decides(work: [Category], target: Target, grade: Grade) {
   require scores_exactly(work, grade.work(), target)
   claim is_grade_for(grade.percent, work, target)
