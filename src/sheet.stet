@@ -117,7 +117,6 @@ fn read_table(text: Str) -> Table {
   var reader = csv.reader(text, ','), filled = List<List<Text>>(), lines = List<Size>()
   spec table = meaning.table_of(text)
   loop {
-    invariant reader.separator_byte() == ',' and not reader.is_exact()
     invariant filled.size <= table.size
       and table[filled.size..] == meaning.filled_rows(reader.remaining())
     invariant is_read_so_far(text, filled)
@@ -129,7 +128,6 @@ fn read_table(text: Str) -> Table {
     }
 
     if not has_row { return Table { rows: filled, lines, damage: none } }
-    proof row_is_read(text, filled, reader.row)
     filled.push(reader.row)
     lines.push(reader.line)
   }

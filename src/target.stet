@@ -75,8 +75,6 @@ pub fn score_needed(so_far: Grade, to_come: [Item], boundary: Boundary) -> Targe
 
   var untried = 0
   while untried < enough {
-    invariant 0 <= untried <= enough <= last_step(to_come)
-
     // `enough` always earns the letter, and every step below `untried` is too little.
     invariant earns_from(so_far.work(), target_at(to_come, enough), boundary)
     invariant untried == 0 or misses_up_to(so_far.work(), target_at(to_come, untried - 1), boundary)

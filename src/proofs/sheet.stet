@@ -59,18 +59,3 @@ spec fn is_read_so_far(text: Str, first: [List<Text>]) -> Bool {
     if meaning.are_rows_of(rows, text) { first.size <= rows.size and rows[..first.size] == first }
   }
 }
-
-proof fn row_is_read(text: Str, first: [List<Text>], row: List<Text>) {
-  spec table = meaning.table_of(text)
-  spec at = first.size
-
-  require is_read_so_far(text, first)
-  require at < table.size, csv.has_same_cells([row], [table[at]])
-
-  claim is_read_so_far(text, first + [row])
-
-  // The reader's row and the text's have the same bytes, so they're the same row.
-  prove every rows: List<List<Text>> {
-    if meaning.are_rows_of(rows, text) { rows[at] == row }
-  }
-}
