@@ -1,7 +1,7 @@
 # Gradebook
 
 Works out weighted course grades. It drops the scores that help each student most, which needn't be
-the lowest percentages, and says what each higher letter would take on the remaining exam.
+the lowest percentages, and says what each letter would take on the work that's still to come.
 
 Building needs Python 3.11 or later and a C compiler. Keep tmp/main.foreign beside the program.
 
@@ -28,11 +28,54 @@ The first run prints [the whole class](example/statements.txt), and the second j
       Midterm  70 of 100
       Final      to come
 
+    Final grade with 0 on all that's to come: 56.68% (F)
+    Final grade with full marks on it: 86.68% (B)
+
     Score needed on Final:
+      D     17 of 150
+      C     67 of 150
       B    117 of 150
       A  out of reach
 
 Dropping Ada's lowest percentage, the warm-up, would have left her homework at 74%.
+
+## In the middle of term
+With `--in-progress`, an assignment for which nobody has a number may have blanks, or no column, as
+in [example/mid-term.csv](example/mid-term.csv). It's then to come, for all who aren't excused.
+
+    tmp/main --in-progress --student "Ada Okafor" example/course.json example/mid-term.csv
+
+That prints:
+
+    Ada Okafor, Physics 101
+    Grade so far: 67.00% (D)
+
+    Homework (weight 30): 50 of 100, 50.00%
+      Warm-up       2 of 10  dropped
+      Motion      50 of 100
+      Energy        to come
+      Lab report    to come  protected
+
+    Quizzes (weight 20): 17 of 20, 85.00%
+      Quiz 1  17 of 20
+      Quiz 2   excused
+
+    Exams (weight 50): 70 of 100, 70.00%
+      Midterm  70 of 100
+      Final      to come
+
+    Final grade with 0 on all that's to come: 40.75% (F)
+    Final grade with full marks on it: 89.50% (B)
+
+    Score needed on each of the 3 assignments to come:
+      D           48%
+      C           67%
+      B           84%
+      A  out of reach
+
+Once anyone has a number in a column, a blank there is a mistake, unless it's the remaining exam's.
+All rows decide this, even with `--student`. But **a whole column that was forgotten isn't caught**
+with this option, since it looks like work to come.
 
 ## The two files
 **The course** is JSON, as in [example/course.json](example/course.json).
@@ -42,13 +85,14 @@ Dropping Ada's lowest percentage, the warm-up, would have left her homework at 7
 | `name` | The course's name. |
 | `categories` | Each has a `name`, a `weight`, its `assignments`, and optionally the most `drops` allowed. |
 | `assignments` | Each has a `name` and its `points`. With `"protected": true`, it's never dropped. An optional `max_score` sets its limit (see below). |
-| `remaining_exam` | Optional: the name of the assignment that's still to come. |
+| `remaining_exam` | Optional: the name of an assignment that may always be blank or have no column. |
 | `letters` | The percentage at which each letter begins. One has to begin at 0. |
 
 **The scores** are CSV in UTF-8, as in [example/scores.csv](example/scores.csv). The first column has
-the students' names, and there's one for each assignment. A cell is a number of points, or `excused`
-(`ex` for short). Write 0 for missing work. Only the remaining exam may be blank or have no column.
-A sheet with no students is a mistake.
+the students' names, and there's one for each assignment. A cell is a number of points, `excused`
+(`ex` for short), or `to come` for an extension or a make-up. Write 0 for missing work. Without
+`--in-progress`, only the remaining exam may be blank or have no column. A sheet with no students, or
+no columns of scores, is a mistake.
 
 Numbers have up to two decimal places, and points, scores and weights go up to 1,000,000.
 
@@ -62,13 +106,16 @@ accepted, and changes no grade, drop or target.
 taken as extra credit, and 7 as a low score.
 
 ## How a grade is worked out
-A category's average is the points earned over the points possible, without the excused and dropped
-work. The grade is the weighted mean of those averages. Weights are relative, so they needn't add up
-to 100, and a category with no scores is left out along with its weight. The arithmetic is exact,
-and a percentage is rounded down to be shown.
+A category's average is the points earned over the points possible, without the work that's excused,
+dropped or to come. The grade is the weighted mean of those averages. Weights are relative, so they
+needn't add up to 100, and a category with no scores is left out along with its weight. The arithmetic
+is exact, and a percentage is rounded down to be shown.
 
-A target is the lowest whole number of points that earns the letter, or else full marks. It allows
-for the best drops changing once the exam is in.
+Each letter above the one that zeros would earn has a target, or is out of reach. With one assignment
+to come, that's the lowest whole number of points that earns the letter, or else full marks. With
+more, it's the lowest whole percentage that earns it when scored on each of them, with each score
+rounded up to a hundredth of a point. The targets and the two final grades use the drops that would
+then be best.
 
 The exit code is 1 for a mistake in a file or an unknown student, 2 for a wrong command line or a
 file that can't be read as UTF-8 text, 3 if output was lost, and 4 if the search's answer failed its
@@ -84,10 +131,11 @@ then.
   one student, in order. There's at least one, and no two share a name.
 - A student's work has the course's weights, allowances, points and protections. Each mark comes from
   that student's row and that assignment's column, and an excused cell is excused. The first column
-  isn't an assignment's, and every other is.
+  isn't an assignment's, and every other is. There's at least one other.
 - No student's score is above its assignment's limit. Each is the number in its cell, so none is cut
   down to fit.
-- Only the remaining exam can be still to come, so nothing else is once it's been taken.
+- Work is to come just when its cell says so, is blank or has no column. A blank or a missing column is
+  the remaining exam's or, with `--in-progress`, that of an assignment for which no row has a number.
 - A run that succeeds makes one statement for each student, in order. With `--student`, it makes one
   for the student with that name, and for nobody else. It always makes at least one, and what it
   prints is never empty.
@@ -106,12 +154,16 @@ proved to pass only drops that:
 - The grade is the exact weighted mean of those averages, rounded down to two places. Every grade
   has a letter, which is the highest one that it reaches.
 - Raising scores never lowers the grade.
-- Excused work never counts as zero. The grade is the same as if that work had never been set, and a
-  student with at least some percentage on everything that was scored has at least that grade.
-- While the exam is to come, each higher letter, nearest first, has a target or is out of reach. The
-  target, or any score above it, earns that letter or a better one. One point less, or any score
-  below that, doesn't. The target is a whole number or full marks, and no lower whole number is
-  enough. "Out of reach" means that full marks aren't.
+- Excused work never counts as zero, and nor does work to come in the grade so far. The grade is the
+  same as if that work had never been set, and a student with at least some percentage on everything
+  that was scored has at least that grade.
+- With work to come, any scores on it from 0 to full marks give a final grade between the two that are
+  stated. Zeros give just the first, and full marks the second.
+- Each letter above the zeros' letter, lowest first, has a target or is out of reach. At least the
+  target on each assignment to come earns that letter or a better one. One point less, the scores for
+  one percent less, or anything below those, doesn't. A target is in points just when one assignment
+  is to come. It's then a whole number or full marks, and no lower whole number is enough. "Out of
+  reach" means that full marks on all of them aren't.
 
 The proofs start at the two files' text, and stop at a statement's numbers, before they're written
 out. They don't say that a run succeeds, or that it can't panic.
@@ -125,3 +177,5 @@ out. They don't say that a run succeeds, or that it can't panic.
 
 The tests compare drops, grades and targets with a model that tries every choice of drops.
 test/classes.py does the same for every word that the built program prints for random classes.
+
+A class of 300, with 40 assignments half done and ten letters, took 1 to 4 seconds when timed by hand.

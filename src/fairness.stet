@@ -22,7 +22,7 @@ pub proof fn raising_never_lowers(before: Grade, after: Grade) {
 }
 
 // **Excused work never counts as zero.** The grade is the same as if it had never been set, so it
-// uses up no drop either. That goes for the pending exam too.
+// uses up no drop either. That goes for work to come too.
 pub proof fn excused_is_as_if_never_set(grade: Grade, other: Grade) {
   require have_same_scores(grade.work(), other.work())
   claim grade.percent == other.percent

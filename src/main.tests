@@ -4,6 +4,7 @@ import ./search { Search }
 
 const example_course: [u8] = embed "../example/course.json"
 const example_scores: [u8] = embed "../example/scores.csv"
+const example_mid_term: Str = embed "../example/mid-term.csv"
 const example_statements: Str = embed "../example/statements.txt"
 
 const header = "Student,Warm-up,Motion,Energy,Lab report,Quiz 1,Quiz 2,Midterm,Final\n"
@@ -470,5 +471,24 @@ test "a bare list of names is a mistake, even with --in-progress" with scenarios
   with_example(() => {
     expect run_with_files(biology_with_lab, "Ada\nBen\n", "--in-progress")
       == sheet_mistake("line 1: there are no columns of scores")
+  })
+}
+
+test "the README's run in the middle of term" with scenarios {
+  with_example(() => {
+    write_file("scores.csv", example_mid_term)
+    ending = """
+      Final grade with 0 on all that's to come: 40.75% (F)
+      Final grade with full marks on it: 89.50% (B)
+
+      Score needed on each of the 3 assignments to come:
+        D           48%
+        C           67%
+        B           84%
+        A  out of reach
+
+      """
+    expect run_command("--in-progress --student 'Ada Okafor' course.json scores.csv").stdout
+      .ends_with(ending)
   })
 }
