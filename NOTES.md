@@ -1,5 +1,11 @@
 # Notes
 
+## Open question
+**Should a score between 0 and what a zero counts as be lifted too?** The ticket for `zero_counts_as`
+names only a score of 0. But if a 0 counted as 50 and a 20 as 20, handing work in would cost a student
+30 points, against rules 3 and 12. So for now the 20 counts as 50 too, and the statement says
+"20 of 100  counts as 50". If it should stay 20, rules 3, 6 and 12 need an exception.
+
 ## Rules that must always hold
 1. No other choice of drops that I'm allowed would give me a higher average.
 2. A protected assignment is never dropped, and I never get more drops than the allowance.
@@ -20,6 +26,11 @@
 12. Whatever I score on my work to come, from 0 to full marks, my final grade is no lower than the
     first grade in my statement's ending, and no higher than the second. Zeros give exactly the first,
     and full marks the second.
+13. In a category with `zero_counts_as`, a 0 gives me exactly the grade that I'd get if the score that
+    it counts as were written in its place. That's the percentage of the assignment's points, rounded
+    up to a hundredth of a point. No score there counts as less, and any higher one counts as itself.
+14. A course without `zero_counts_as`, or with it set to 0, counts every score as it's written, and its
+    statements never say "counts as".
 
 ## Other rules that a user would notice
 - An allowance of 2 means "up to 2", since beside a protected assignment a drop can lower the average.
@@ -37,8 +48,9 @@
   `max_score` could allow it.
 - A sheet with no students is a mistake, which is reported at the headings' line, and only if the
   headings are right.
-- A score is dropped only if it's below the average that's left. Of two that fall short of it by the
-  same number of points, the one that the course lists first goes.
+- A score is dropped only if what it counts as is below the average that's left. Of two that fall short
+  of it by the same number of points, the one that the course lists first goes.
+- A score is marked "counts as" only if it counts as more than was written, and isn't dropped.
 - A student with nothing to come gets a final grade, and no targets.
 - A student with no scores in any weighted category has no grade. If zeros on the work to come would
   give none either, every letter is listed, as out of reach.
