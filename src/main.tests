@@ -72,7 +72,7 @@ test "a mistake in another student's row stops --student too" with scenarios {
     write_file("scores.csv", header + "Ann,1,1,1,1,1,1,1,\nBo,1,B+,1,1,1,1,1,")
     expect run_command("--student Ann course.json scores.csv") == CommandResult {
       exit_code: 1,
-      stderr: "gradebook: scores.csv: line 3: the score for Motion is \"B+\", and not excused or 0 to 1000000 with up to 2 decimal places\n",
+      stderr: "gradebook: scores.csv: line 3: the score for Motion is \"B+\", and not excused, to come or 0 to 1000000 with up to 2 decimal places\n",
     }
   })
 }

@@ -45,8 +45,7 @@ fn describe(problem: Problem) -> LogLine {
     :repeated_student(name) => "there are two rows for {name}"
     :blank_score(student, name) =>
       "for {student}, the score for {name} is blank, so write a number, excused or to come"
-    :bad_score(name, cell) =>
-      "the score for {name} is {cell}, and not excused or 0 to 1000000 with up to 2 decimal places"
+    :bad_score(name, cell) => "the score for {name} is {cell}, and not excused, to come or 0 to 1000000 with up to 2 decimal places"
     :over_limit(student, name, score, limit) => "{student} has {short(score)} for {name}, which is above its limit of {short(limit)} (max_score in the course sets the limit)"
   }
 }
