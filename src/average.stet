@@ -1,9 +1,10 @@
 // A category's average, after the best drops. Nothing can be proved about the Python that finds
 // them, so its answer is checked here, and the claims say that only a best answer passes.
 //
-// A choice of drops has a Bool for each item, and totals are in hundredths of a point.
+// A choice of drops has a Bool for each item, and totals are in hundredths of a point. All of this
+// goes by what a score counts as, which may be more than was written.
 import ./search { Score, Search }
-import ./work { Category, Item }
+import ./work { Category, Item, Points }
 
 part proofs/average
 
@@ -69,7 +70,12 @@ spec fn ties_go_to_first(items: [Item], dropped: [Bool], earned: Int, possible: 
 // How many points a score is above the average, multiplied by `possible`.
 spec fn exact_surplus(item: Item, earned: Int, possible: Int) -> Int {
   :scored(points) = item.mark else return 0
-  points.units * possible - earned * item.possible.units
+  counted_units(item, points) * possible - earned * item.possible.units
+}
+
+// **A zero counts as the floor,** no score counts as less, and any higher one counts as itself.
+pub spec fn counted_units(item: Item, score: Points) -> Int {
+  if score < item.floor { item.floor.units } else { score.units }
 }
 
 pub spec fn has_scores(items: [Item]) -> Bool {
@@ -84,7 +90,11 @@ pub spec fn total_earned(items: [Item], dropped: [Bool]) -> Int {
   if items.size == 0 or dropped.size != items.size { return 0 }
   last = items.size - 1
   total_earned(items[..last], dropped[..last])
-    + if items[last].mark is :scored(points) and not dropped[last] { points.units } else { 0 }
+    + if items[last].mark is :scored(points) and not dropped[last] {
+      counted_units(items[last], points)
+    } else {
+      0
+    }
 }
 
 pub spec fn total_possible(items: [Item], dropped: [Bool]) -> Int {
@@ -111,7 +121,7 @@ pub fn Average.best(category: Category) -> Average {
     :scored(points) = item.mark else continue
     scores.push(Score {
       id,
-      earned: points.units,
+      earned: item.counts_as(points).units,
       possible: item.possible.units,
       is_protected: item.is_protected,
     })
@@ -181,7 +191,7 @@ fn totals(items: [Item], dropped: [Bool]) -> (Size, Size) {
   var earned: Size = 0, possible: Size = 0
   for i, item in items {
     if item.mark is :scored(points) and not dropped[i] {
-      earned += points.units
+      earned += item.counts_as(points).units
       possible += item.possible.units
     }
   }
@@ -194,5 +204,5 @@ fn surplus(item: Item, earned: Size, possible: Size) -> i128 {
   claim result == exact_surplus(item, earned, possible)
 
   :scored(points) = item.mark else return 0
-  i128(points.units) * possible - i128(earned) * item.possible.units
+  i128(item.counts_as(points).units) * possible - i128(earned) * item.possible.units
 }

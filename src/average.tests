@@ -1,5 +1,5 @@
 import ./model { Ratio }
-import ./samples { SmallCategory, category, item, protected, scored }
+import ./samples { SmallCategory, category, floored, item, protected, scored }
 
 fn Average.ratio(self) -> Ratio { Ratio { top: @earned, bottom: @possible } }
 
@@ -8,6 +8,26 @@ test "excused and pending work is left out, and uses no drop" {
   average = Average.best(category(items, allowance: 1))
   expect average.dropped == [false, true, false, false]
   expect (average.earned, average.possible) == (850, 1000)
+}
+
+test "a score below the floor counts as the floor, and any other as itself" {
+  for (score, counted) in [(0, 5000), (1, 5000), (4999, 5000), (5000, 5000), (5001, 5001)] {
+    expect Average.best(category([floored(scored(Points.units(score), 100), 50)])).earned == counted
+  }
+}
+
+test "a floor gives nothing for work that's excused or to come" {
+  items = [floored(item(each(:excused, :pending), 100), 50), scored(9, 10)]
+  average = Average.best(category(items))
+  expect (average.earned, average.possible) == (900, 1000)
+}
+
+test "the drops go by what a zero counts as" {
+  others: List<Item> = [scored(30, 50), scored(95, 100)]
+  expect Average.best(category([scored(0, 30)] + others, allowance: 1)).dropped
+    == [true, false, false]
+  expect Average.best(category([floored(scored(0, 30), 15)] + others, allowance: 1)).dropped
+    == [false, true, false]
 }
 
 test "the average is the best of all the choices" (small: SmallCategory) {

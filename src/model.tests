@@ -1,11 +1,16 @@
 // SPEC.md's rules, worked out in the slowest and most obvious way. This calls none of the program.
-import ./work { Category, Points }
+import ./work { Category, Item, Points }
 
 pub data Ratio { top: i128, bottom: i128 }
 
 pub fn Ratio.is_below(self, other: Ratio) -> Bool { @top * other.bottom < other.top * @bottom }
 
 pub fn Ratio.equals(self, other: Ratio) -> Bool { @top * other.bottom == other.top * @bottom }
+
+// Returns the score that the teacher would otherwise have had to type in, in hundredths.
+pub fn typed_in(item: Item, points: Points) -> Int {
+  if points == 0 or points < item.floor { item.floor.units } else { points.units }
+}
 
 // Returns the average that these drops leave, or none if they aren't allowed or leave nothing.
 pub fn average_without(category: Category, drops: [Int]) -> Ratio? {
@@ -15,7 +20,7 @@ pub fn average_without(category: Category, drops: [Int]) -> Ratio? {
     if drops.has(i) {
       if item.is_protected or item.mark is not :scored(_) { return none }
     } else if item.mark is :scored(points) {
-      sum.top += points.units
+      sum.top += typed_in(item, points)
       sum.bottom += item.possible.units
     }
   }
@@ -46,7 +51,7 @@ pub fn right_choices(category: Category) -> List<List<Int>> {
   best = best_average(category) else return [[]]
   shortfalls = category.items.map(item => {
     if item.mark is :scored(points) and not item.is_protected {
-      best.top * item.possible.units - best.bottom * points.units
+      best.top * item.possible.units - best.bottom * typed_in(item, points)
     } else {
       i128(0)
     }

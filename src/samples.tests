@@ -2,12 +2,14 @@
 import ./work { Category, Item, Mark, Points, Possible, Weight }
 
 pub fn item(mark: Mark, possible: Possible) -> Item {
-  Item { name: "", possible, is_protected: false, mark }
+  Item { name: "", possible, floor: 0, is_protected: false, mark }
 }
 
 pub fn scored(points: Points, possible: Possible) -> Item { item(:scored(points), possible) }
 
 pub fn protected(take item: Item) -> Item { Item { ..item, is_protected: true } }
+
+pub fn floored(take item: Item, floor: Points) -> Item { Item { ..item, floor } }
 
 pub fn category(items: [Item], allowance: Size = 0, weight: Weight = 1) -> Category {
   Category { name: "", weight, allowance, items }
@@ -19,14 +21,21 @@ type OneToTen = Int where 1 <= it <= 10
 type UpToThree = Int where 0 <= it <= 3
 type SmallItems = List<SmallItem> where it.size <= 7
 
-// An item with no points is excused.
-pub data SmallItem { points: UpToTwelve?, possible: OneToTen, is_protected: Bool }
+// An item with no points is excused. Its floor is a number of quarters of the points possible.
+pub data SmallItem {
+  points: UpToTwelve?,
+  possible: OneToTen,
+  floor: UpToThree?,
+  is_protected: Bool,
+}
+
 pub data SmallCategory { items: SmallItems, allowance: UpToThree, weight: UpToThree }
 
 pub fn SmallCategory.category(self) -> Category {
   items = @items.map(small => Item {
     name: "",
     possible: Possible(small.possible),
+    floor: Points.units(small.possible * 25 * (small.floor else 0)),
     is_protected: small.is_protected,
     mark: if small.points is some(points) { :scored(Points(points)) } else { :excused },
   })

@@ -275,7 +275,7 @@ fn read_item(
     fail Problem.over_limit(student, name, score, assignment.limit())
   }
 
-  Item { name, possible: assignment.points, is_protected: assignment.protected, mark }
+  Item { name, possible: assignment.points, floor: 0, is_protected: assignment.protected, mark }
 }
 
 fn read_mark(cell: Str) -> Mark? {

@@ -35,8 +35,8 @@ test "a row is combined with the course's rules" {
     weight: 3,
     allowance: 1,
     items: [
-      Item { name: "Étude", possible: 10, is_protected: false, mark: :scored(7.25) },
-      Item { name: "Mural", possible: 50, is_protected: true, mark: :scored(55) },
+      Item { name: "Étude", possible: 10, floor: 0, is_protected: false, mark: :scored(7.25) },
+      Item { name: "Mural", possible: 50, floor: 0, is_protected: true, mark: :scored(55) },
     ],
   }
 }

@@ -1,5 +1,7 @@
 import ./model { Ratio }
-import ./samples { SmallCategory, SmallTerm, SmallWork, category, item, protected, scored, work_of }
+import ./samples {
+  SmallCategory, SmallTerm, SmallWork, category, floored, item, protected, scored, work_of,
+}
 import ./search { Search }
 
 fn needed(work: [Category], boundary: Boundary) -> Target? {
@@ -22,6 +24,11 @@ test "a target allows for the drops changing" {
   expect Grade.of(work).averages[0].dropped == [false, true, false, false]
   expect needed(work, 50) == :points(475)
   expect needed(work, 90) == :points(906)
+}
+
+test "a letter that the floor earns needs nothing, and the next needs more than the floor" {
+  work = [category([scored(80, 100), floored(item(:pending, 100), 50)])]
+  expect needed(work, 65) == :points(0) and needed(work, 65.01) == :points(51)
 }
 
 test "full marks can be the target when they aren't a whole number" {
@@ -48,12 +55,14 @@ test "the target is the first score that works in the model" (
   with_exam: SmallCategory,
   points: ExamPoints,
   less: QuarterPoints,
+  floor_quarters: QuarterPoints,
   is_protected: Bool,
   boundary: WholePercent,
 ) {
   most = Possible.units(points * 100 - less * 25)
+  floor = Points.units(most.units * floor_quarters / 4)
   var work = [with_exam.category()] + work_of(others)
-  work[0].items.insert(0, Item { ..item(:pending, most), is_protected })
+  work[0].items.insert(0, Item { ..item(:pending, most), floor, is_protected })
   target = needed(work, Boundary(boundary))
 
   for whole in 0..=points {

@@ -12,7 +12,15 @@ pub type Weight = Number where 0 <= it <= 1_000_000
 // Pending work is still to come. A score above the points possible is extra credit.
 pub type Mark = scored(Points) | excused | pending
 
-pub data Item { name: Text, possible: Possible, is_protected: Bool, mark: Mark }
+// `floor` is what a zero counts as.
+pub data Item { name: Text, possible: Possible, floor: Points, is_protected: Bool, mark: Mark }
+
+// A score below the floor is lifted just as a zero is, or handing work in could lower a grade.
+pub fn Item.counts_as(self, score: Points) -> Points {
+  claim result == if score < @floor { @floor } else { score }
+
+  max(score, @floor)
+}
 
 // Up to `allowance` of the items may be dropped.
 pub data Category { name: Text, weight: Weight, allowance: Size, items: List<Item> }
