@@ -44,6 +44,7 @@ names only a score of 0. But if a 0 counted as 50 and a 20 as 20, handing work i
 - A score above the points, and within the limit, is marked "extra credit". A target never goes above
   full marks, whatever the assignment's limit. So extra credit can beat the grade for full marks.
 - A `max_score` may be in quotes, as `points` may. One of `null` is refused.
+- `zero_counts_as` is written as `drops` is, with no point or quotes. So 50.0 is refused, as is `null`.
 - A score above 1,000,000 is reported as out of range, and not as over its limit, since no
   `max_score` could allow it.
 - A sheet with no students is a mistake, which is reported at the headings' line, and only if the

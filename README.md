@@ -83,7 +83,7 @@ with this option, since it looks like work to come.
 | Field | Meaning |
 |-|-|
 | `name` | The course's name. |
-| `categories` | Each has a `name`, a `weight`, its `assignments`, and optionally the most `drops` allowed. |
+| `categories` | Each has a `name`, a `weight`, its `assignments`, and optionally the most `drops` allowed and `zero_counts_as` (see below). |
 | `assignments` | Each has a `name` and its `points`. With `"protected": true`, it's never dropped. An optional `max_score` sets its limit (see below). |
 | `remaining_exam` | Optional: the name of an assignment that may always be blank or have no column. |
 | `letters` | The percentage at which each letter begins. One has to begin at 0. |
@@ -104,6 +104,23 @@ accepted, and changes no grade, drop or target.
 
 **A slip within the limit isn't caught.** Out of 100 points, 700 typed for 70 is refused, but 170 is
 taken as extra credit, and 7 as a low score.
+
+## Softening a zero
+A category may have `zero_counts_as`, a whole percentage from 0 to 100. A score of 0 there counts as
+that percentage of the assignment's points, rounded up to a hundredth of a point, so 33% of 12.5 is
+4.13. With `"zero_counts_as": 50`:
+
+    Homework (weight 40): 230 of 300, 76.66%
+      Cells    0 of 100  counts as 50
+      Genes   90 of 100
+      Plants  90 of 100
+
+**No score there counts as less than a 0 does,** so 20 of 100 also counts as 50, with the same note.
+Otherwise a student would lose by handing work in. This goes for protected work too, but not for work
+that's excused or to come. A score that's dropped says only "dropped".
+
+The total, the drops, the grade and the targets all go by what a score counts as. So does "Final grade
+with 0 on all that's to come".
 
 ## How a grade is worked out
 A category's average is the points earned over the points possible, without the work that's excused,

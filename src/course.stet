@@ -2,7 +2,7 @@
 import json { Json }
 import unicode
 import ./letters { Boundary, Letter, begins_at_zero, have_own_boundaries }
-import ./work { Number, Possible, Weight }
+import ./work { Number, Possible, Weight, WholePercent }
 
 pub type Name = Text where not it.is_blank(), "can't be blank"
 
@@ -25,6 +25,7 @@ pub data CategoryRules {
   name: Name,
   weight: Weight,
   drops: Size = 0,
+  zero_counts_as: WholePercent = 0,
   assignments: List<Assignment>,
 }
 

@@ -59,6 +59,19 @@ test "a max_score is a number with up to two decimal places" {
   expect problem_with_max_score(`"9"`) == "the max_score for Warm-up is below its points"
 }
 
+fn problem_with_zero_counts_as(value: Str) -> Text {
+  problem_after(`"weight": 30,`, "\"weight\": 30, \"zero_counts_as\": {value},")
+}
+
+test "zero_counts_as is a whole percentage" {
+  expect problem_with_zero_counts_as(each("0", "1", "50", "100")) == "nothing"
+  expect problem_with_zero_counts_as(each("-1", "101"))
+    == `"categories[0].zero_counts_as": must be 0 to 100`
+  expect problem_with_zero_counts_as(
+    each("50.5", "0.5", "50.0", "1e30", "99999999999999999999", "null", `"50"`, "true")
+  ).starts_with(`"categories[0].zero_counts_as": `)
+}
+
 test "names have to be there, and to differ" {
   expect problem_after("Motion", " ") == `"categories[0].assignments[1].name": can't be blank`
   expect problem_after("Motion", "QUIZ 1") == `the name "Quiz 1" is used twice`

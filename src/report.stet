@@ -47,7 +47,11 @@ fn item_row(item: Item, is_dropped: Bool) -> List<Text> {
   var notes = List<Text>()
   if is_dropped { notes.push("dropped") }
   if item.is_protected { notes.push("protected") }
-  if item.mark is :scored(points) and points > item.possible { notes.push("extra credit") }
+  if item.mark is :scored(points) {
+    counted = item.counts_as(points)
+    if counted != points and not is_dropped { notes.push("counts as {short(counted)}") }
+    if points > item.possible { notes.push("extra credit") }
+  }
 
   mark: Text = match item.mark {
     :scored(points) => "{short(points)} of {short(item.possible)}"

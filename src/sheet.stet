@@ -4,7 +4,7 @@ import csv
 import unicode
 import ./course { Assignment, Course, is_same_name }
 import ./meaning
-import ./work { Category, Item, Mark, Number, Points, Student, short }
+import ./work { Category, Item, Mark, Number, Points, Student, WholePercent, share_of, short }
 
 part proofs/sheet
 
@@ -238,7 +238,9 @@ fn read_student(
     name: rules.name,
     weight: rules.weight,
     allowance: rules.drops,
-    items: rules.assignments.map(assignment => read_item(name, row, columns, assignment)),
+    items: rules.assignments.map(assignment => {
+      read_item(name, row, columns, assignment, rules.zero_counts_as)
+    }),
   })
 
   Student { name, work }
@@ -249,6 +251,7 @@ fn read_item(
   row: [Text],
   columns: Map<Text, Column>,
   assignment: Assignment,
+  zero_counts_as: WholePercent,
 ) -> Item {
   claim every headings: List<Text> {
     if succeeds
@@ -275,7 +278,8 @@ fn read_item(
     fail Problem.over_limit(student, name, score, assignment.limit())
   }
 
-  Item { name, possible: assignment.points, floor: 0, is_protected: assignment.protected, mark }
+  floor = share_of(assignment.points, zero_counts_as)
+  Item { name, possible: assignment.points, floor, is_protected: assignment.protected, mark }
 }
 
 fn read_mark(cell: Str) -> Mark? {

@@ -41,6 +41,22 @@ test "a row is combined with the course's rules" {
   }
 }
 
+test "a floor is its own category's percentage of the points, rounded up" {
+  for (percent, points, floor) in [
+    (33, "12.5", 413),
+    (32, "12.5", 400),
+    (1, "0.01", 1),
+    (100, "1000000", 100_000_000),
+  ] {
+    source = rules
+      .replace(`"drops": 1`, "\"zero_counts_as\": {percent}")
+      .replace(`"points": 50`, "\"points\": {points}")
+    [student] = read(header + "Ann,0,0,0", Course.read(source)) else panic("there's one row")
+    expect student.work[0].items[1].floor.units == floor and student.work[1].items[0].floor == 0
+    expect marks_of(student) == [:scored(0), :scored(0), :scored(0)]
+  }
+}
+
 test "columns are found by name, in any order or case" {
   expect marks("Who, final ,MURAL,éTUDE\r\nAnn, 3 ,2,1\r\n") == [:scored(1), :scored(2), :scored(3)]
 }

@@ -6,22 +6,19 @@ import ./average { Average }
 import ./fairness
 import ./grade { Grade, Percent }
 import ./letters { Boundary, reaches }
-import ./work { Category, Item, Points, Possible }
+import ./work { Category, Item, Points, Possible, WholePercent, share_of }
 
 part proofs/target
-
-pub type WholePercent = Int where 0 <= it <= 100
 
 // A score for each assignment to come.
 pub type Target = points(Points) | percent(WholePercent)
 
-// A percentage is rounded up, to a score that a teacher could enter.
 fn Target.score(self, possible: Possible) -> Points {
   claim is_at_least(result, possible, self) and is_at_most(result, possible, self)
 
   match self {
     :points(points) => points
-    :percent(percent) => Points.units((percent * possible.units).ceil_div(100))
+    :percent(percent) => share_of(possible, percent)
   }
 }
 

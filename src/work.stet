@@ -9,6 +9,13 @@ pub type Points = Number where 0 <= it <= 1_000_000
 pub type Possible = Number where 0 < it <= 1_000_000
 pub type Weight = Number where 0 <= it <= 1_000_000
 
+pub type WholePercent = Int where 0 <= it <= 100
+
+// Rounds up, to a score that a teacher could enter.
+pub fn share_of(possible: Possible, percent: WholePercent) -> Points {
+  Points.units((percent * possible.units).ceil_div(100))
+}
+
 // Pending work is still to come. A score above the points possible is extra credit.
 pub type Mark = scored(Points) | excused | pending
 
