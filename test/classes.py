@@ -118,6 +118,16 @@ def scored(category, row):
     return [each for each in category["assignments"] if row[each["name"]] not in ("", "to come", "excused")]
 
 
+def zero_counts_as(category, assignment):
+    return Fraction(math.ceil(exact(assignment["points"]) * category.get("zero_counts_as", 0)), 100)
+
+
+def typed_in(category, row):
+    """Returns the row with what each of the category's scores counts as in its place."""
+    counted = {a["name"]: max(Fraction(row[a["name"]]), zero_counts_as(category, a)) for a in scored(category, row)}
+    return {**row, **counted}
+
+
 def totals(kept, row):
     return sum(Fraction(row[each["name"]]) for each in kept), sum(exact(each["points"]) for each in kept)
 
@@ -137,9 +147,13 @@ def allowed_choices(category, row):
     ]
 
 
+def best_average(category, row):
+    return max(average(kept, row) for kept in allowed_choices(category, row))
+
+
 def exact_grade(course, row):
     parts = [
-        (exact(category["weight"]), max(average(kept, row) for kept in allowed_choices(category, row)))
+        (exact(category["weight"]), best_average(category, typed_in(category, row)))
         for category in course["categories"]
         if scored(category, row)
     ]
@@ -150,7 +164,7 @@ def exact_grade(course, row):
 def right_choice(category, row):
     """Returns what's left after the best drops. NOTES.md says which, if several are as good."""
     choices = allowed_choices(category, row)
-    best = max(average(kept, row) for kept in choices)
+    best = best_average(category, row)
     best_choices = [kept for kept in choices if average(kept, row) == best]
     most_kept = max(len(kept) for kept in best_choices)
     seen["a drop that changes nothing"] += any(len(kept) < most_kept for kept in best_choices)
@@ -169,9 +183,10 @@ def rounded_down(percent):
 
 def category_lines(category, row):
     kept, summary = [], "no scores, so it's left out"
+    counted = typed_in(category, row)
     if scored(category, row):
-        kept = right_choice(category, row)
-        earned, possible = totals(kept, row)
+        kept = right_choice(category, counted)
+        earned, possible = totals(kept, counted)
         summary = f"{short(earned)} of {short(possible)}, {rounded_down(100 * earned / possible)}"
     yield f"{category['name']} (weight {short(category['weight'])}): {summary}"
 
@@ -182,6 +197,9 @@ def category_lines(category, row):
             "protected": each["protected"],
             "extra credit": is_scored and Fraction(cell) > exact(each["points"]),
         }
+        if each in kept and counted[each["name"]] != Fraction(cell):
+            notes[f"counts as {short(counted[each['name']])}"] = True
+            seen["a lifted score" if Fraction(cell) else "a lifted zero"] += 1
         mark = f"{short(cell)} of {short(each['points'])}" if is_scored else cell or "to come"
         yield f"{each['name']} {mark} {', '.join(note for note in notes if notes[note])}".strip()
 
@@ -327,6 +345,40 @@ def check_limits(course):
     ), result.stderr
 
 
+def with_softened_zeros(course, percents):
+    return {**course, "categories": [{**each, "zero_counts_as": rng.choice(percents)} for each in course["categories"]]}
+
+
+def with_missed_work(row):
+    return {name: "0" if cell[:1].isdigit() and rng.random() < 0.25 else cell for name, cell in row.items()}
+
+
+def check_softened_zeros(plain):
+    """Checks every word, and then compares with the statements for other scores and other courses."""
+    def texts(course, rows):
+        return statements(course, rows, "--in-progress")
+
+    def grades(course, rows):
+        return [stated_grade(text) for text in texts(course, rows)]
+
+    course = with_softened_zeros(plain, [0, 1, 33, 50, 50, 67, 100])
+    rows = [with_missed_work(row) for row in mid_term_rows(course, 4)]
+    blanks = {each["name"]: "" for each in assignments(course)}
+    for n, (row, text) in enumerate(zip(rows, texts(course, rows))):
+        check_against_every_choice(course, f"s{n}", {**blanks, **row}, text)
+
+    assert texts(with_softened_zeros(plain, [0]), rows) == texts(plain, rows), plain
+
+    floors = {a["name"]: short(zero_counts_as(c, a)) for c in course["categories"] for a in c["assignments"]}
+    by_hand = [{name: floors[name] if cell == "0" else cell for name, cell in row.items()} for row in rows]
+    missed = grades(course, rows)
+    assert grades(course, by_hand) == missed, (course, rows)
+
+    handed_in = [{name: "0.01" if cell == "0" else cell for name, cell in row.items()} for row in rows]
+    for before, after in zip(missed, grades(course, handed_in)):
+        assert before == after or before[0] < after[0], (course, rows)
+
+
 for number in range(80):
     is_coarse = number % 4 == 0
     small = random_course(rng.randint(1, 3), 6, 3, all_points=[2, 4] if is_coarse else POINTS)
@@ -359,3 +411,11 @@ for c, category in enumerate(term["categories"]):
     category["assignments"] += [{"name": f"a{c}.{a}", "points": rng.choice(POINTS)} for a in range(1, 8)]
 term["letters"] = {"F": 0, **{f"L{boundary}": boundary for boundary in range(50, 95, 5)}}
 check_mid_term_promises_are_kept(term, mid_term_rows(term, 300))
+
+for _ in range(30):
+    check_softened_zeros(random_course(rng.randint(1, 3), 6, 3))
+assert seen["a lifted zero"] >= 10 and seen["a lifted score"] >= 10, seen
+
+check_mid_term_promises_are_kept(
+    with_softened_zeros(term, [0, 33, 50]), [with_missed_work(row) for row in mid_term_rows(term, 300)]
+)
