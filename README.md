@@ -149,6 +149,8 @@ then.
 - A student's work has the course's weights, allowances, points and protections. Each mark comes from
   that student's row and that assignment's column, and an excused cell is excused. The first column
   isn't an assignment's, and every other is. There's at least one other.
+- What a zero counts as is its own category's `zero_counts_as` percent of the assignment's points,
+  rounded up to a hundredth. If that's 0, so is the zero.
 - No student's score is above its assignment's limit. Each is the number in its cell, so none is cut
   down to fit.
 - Work is to come just when its cell says so, is blank or has no column. A blank or a missing column is
@@ -161,7 +163,7 @@ These rest on Stet's libraries for what JSON, CSV and a number mean, and for whe
 
 **The drops.** Python finds them (src/search.py), and nothing is proved about it. Its answer is
 **checked on every call**, and the command stops without a statement if that fails. The check is
-proved to pass only drops that:
+proved to pass only drops that, going by what each score counts as:
 - give as high an average as any other choice that's allowed
 - take no protected work, keep to the allowance, and leave at least one score
 - take only scores below the average that's left, and the first of two that fall equally short.
@@ -170,7 +172,9 @@ proved to pass only drops that:
 - It's made from a student who was read, and by the course's letters.
 - The grade is the exact weighted mean of those averages, rounded down to two places. Every grade
   has a letter, which is the highest one that it reaches.
-- Raising scores never lowers the grade.
+- In each average, a score below what a zero counts as is lifted to that, and any other counts as
+  it's written. A 0 gives exactly the grade that it would with the score that it counts as in its place.
+- Raising scores never lowers the grade, even from 0. Nor does raising what a zero counts as.
 - Excused work never counts as zero, and nor does work to come in the grade so far. The grade is the
   same as if that work had never been set, and a student with at least some percentage on everything
   that was scored has at least that grade.
@@ -187,7 +191,7 @@ out. They don't say that a run succeeds, or that it can't panic.
 
 **Only tested:**
 - that valid files are accepted, that the other mistakes in them are refused, and the messages
-- that a `max_score` changes no word of a statement
+- that a `max_score`, or a `zero_counts_as` of 0, changes no word of a statement
 - that Python's answers do pass the check
 - reading the command line, opening the right files, writing each statement as text, and the exit
   codes.

@@ -1,24 +1,29 @@
 // What a student can count on, whatever is dropped. A Grade's own claims tie it to the work that it
 // was made from, so these hold for every Grade in the program.
-import ./average { Average, drop_count, has_scores, is_allowed, total_earned, total_possible }
+import ./average {
+  Average, counted_units, drop_count, has_scores, is_allowed, total_earned, total_possible,
+}
 import ./grade { Grade, Percent, WeightedSum, is_percent_of, weighted_sum }
 import ./work { Category, Item }
 
 part proofs/fairness, proofs/excused
 
-// **Raising a score never lowers a grade.**
+// **Raising a score never lowers a grade,** even from 0. Nor does raising what a zero counts as.
 pub proof fn raising_never_lowers(before: Grade, after: Grade) {
   require is_raised(before.work(), after.work())
   claim (before.percent is none) == (after.percent is none)
   claim if before.percent is some(low) and after.percent is some(high) { low <= high }
 
-  prove every i in 0..before.averages.size {
-    is_no_higher(before.averages[i], after.averages[i])
-  } by {
-    average_rises(before.averages[i], after.averages[i])
-  }
+  grade_follows_counts(before, after)
+}
 
-  grade_rises(before, after)
+// **A zero gives just the grade that it would if the score that it counts as were written.**
+pub proof fn zero_is_as_if_written(missed: Grade, written: Grade) {
+  require has_zeros_written_in(missed.work(), written.work())
+  claim missed.percent == written.percent
+
+  grade_follows_counts(missed, written)
+  grade_follows_counts(written, missed)
 }
 
 // **Excused work never counts as zero.** The grade is the same as if it had never been set, so it
@@ -46,7 +51,7 @@ pub proof fn only_scores_count(grade: Grade, floor: Percent) {
   sum_keeps_floor(grade.averages, floor)
 }
 
-// The same work, with any number of its scores made higher.
+// The same work, with any number of its scores or floors made higher.
 pub spec fn is_raised(before: [Category], after: [Category]) -> Bool {
   before.size == after.size
     and every i in 0..before.size { is_category_raised(before[i], after[i]) }
@@ -61,11 +66,26 @@ pub spec fn is_category_raised(before: Category, after: Category) -> Bool {
 pub spec fn are_items_raised(before: [Item], after: [Item]) -> Bool {
   before.size == after.size and every i in 0..before.size {
     before[i].possible == after[i].possible
+      and before[i].floor <= after[i].floor
       and before[i].is_protected == after[i].is_protected
       and if before[i].mark is :scored(low) and after[i].mark is :scored(high) {
         low <= high
       } else {
         before[i].mark == after[i].mark
+      }
+  }
+}
+
+// The same work, with the floor in place of any number of its zeros.
+spec fn has_zeros_written_in(missed: [Category], written: [Category]) -> Bool {
+  missed.size == written.size and every c, category in missed {
+    written[c].weight == category.weight
+      and written[c].allowance == category.allowance
+      and written[c].items.size == category.items.size
+      and every i, item in category.items {
+        written[c].items[i] == item
+          or (item.mark == :scored(0)
+            and written[c].items[i] == Item { ..item, mark: :scored(item.floor) })
       }
   }
 }

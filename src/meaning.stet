@@ -3,7 +3,7 @@
 import csv
 import unicode
 import ./course { Assignment, Course, has_assignment, is_same_name }
-import ./work { Item, Mark, Number, Student }
+import ./work { Item, Mark, Number, Student, WholePercent }
 
 // The rows are the text's, as RFC 4180 divides it, without the empty ones.
 pub spec fn are_rows_of(rows: [List<Text>], text: Str) -> Bool {
@@ -41,6 +41,7 @@ pub spec fn is_student_of(student: Student, row: [Text], headings: [Text], cours
         and category.items.size == rules.assignments.size
         and every i, assignment in rules.assignments {
           is_item_of(category.items[i], assignment, row, headings)
+            and has_floor_of(category.items[i], rules.zero_counts_as)
         }
     }
 }
@@ -58,6 +59,12 @@ pub spec fn is_item_of(item: Item, assignment: Assignment, row: [Text], headings
     })
     and (item.mark is :pending
       or any at in 1..headings.size { is_same_name(headings[at], assignment.name) })
+}
+
+// **A zero counts as its category's percentage of the points,** rounded up to a hundredth. So with
+// a percentage of 0, it counts as 0.
+pub spec fn has_floor_of(item: Item, percent: WholePercent) -> Bool {
+  (item.floor.units - 1) * 100 < percent * item.possible.units <= item.floor.units * 100
 }
 
 // **Every student has something written for each assignment,** unless it's one that may be blank.

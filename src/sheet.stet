@@ -262,6 +262,8 @@ fn read_item(
     }
   }
 
+  claim if succeeds { meaning.has_floor_of(result, zero_counts_as) }
+
   // Only a score that's over its limit is refused for that.
   claim if fails Problem.over_limit(_, _, score, _) {
     not meaning.is_within_limit(:scored(score), assignment)

@@ -192,6 +192,7 @@ pub spec fn is_finished(work: [Category], final: [Category]) -> Bool {
       and every i, item in category.items {
         done = final[c].items[i]
         done.possible == item.possible
+          and done.floor == item.floor
           and done.is_protected == item.is_protected
           and if item.mark is :pending { done.mark is :scored(_) } else { done.mark == item.mark }
       }

@@ -7,8 +7,27 @@ spec fn is_no_higher(low: Average, high: Average) -> Bool {
     and low.earned * high.possible <= high.earned * low.possible
 }
 
+// The same items, and each score counts as at least what it did.
+spec fn count_no_less(before: [Item], after: [Item]) -> Bool {
+  before.size == after.size and every i in 0..before.size {
+    before[i].possible == after[i].possible
+      and before[i].is_protected == after[i].is_protected
+      and if before[i].mark is :scored(low) and after[i].mark is :scored(high) {
+        counted_units(before[i], low) <= counted_units(after[i], high)
+      } else {
+        before[i].mark == after[i].mark
+      }
+  }
+}
+
+spec fn is_worth_no_less(before: Category, after: Category) -> Bool {
+  before.weight == after.weight
+    and before.allowance == after.allowance
+    and count_no_less(before.items, after.items)
+}
+
 proof fn totals_rise(before: [Item], after: [Item], dropped: [Bool]) {
-  require are_items_raised(before, after), dropped.size == before.size
+  require count_no_less(before, after), dropped.size == before.size
   claim total_earned(before, dropped) <= total_earned(after, dropped)
   claim total_possible(before, dropped) == total_possible(after, dropped)
   decreases before.size
@@ -21,7 +40,7 @@ proof fn totals_rise(before: [Item], after: [Item], dropped: [Bool]) {
 
 // The old drops are still allowed, and give at least the old average. The new ones are no worse.
 proof fn average_rises(before: Average, after: Average) {
-  require is_category_raised(before.category, after.category)
+  require is_worth_no_less(before.category, after.category)
   claim is_no_higher(before, after)
 
   totals_rise(before.category.items, after.category.items, before.dropped)
@@ -85,6 +104,24 @@ proof fn grade_rises(before: Grade, after: Grade) {
   if before.percent is some(low) and after.percent is some(high) {
     percent_rises(low, high, weighted_sum(before.averages), weighted_sum(after.averages))
   }
+}
+
+proof fn grade_follows_counts(before: Grade, after: Grade) {
+  require before.averages.size == after.averages.size
+  require every i in 0..before.averages.size {
+    is_worth_no_less(before.averages[i].category, after.averages[i].category)
+  }
+
+  claim (before.percent is none) == (after.percent is none)
+  claim if before.percent is some(low) and after.percent is some(high) { low <= high }
+
+  prove every i in 0..before.averages.size {
+    is_no_higher(before.averages[i], after.averages[i])
+  } by {
+    average_rises(before.averages[i], after.averages[i])
+  }
+
+  grade_rises(before, after)
 }
 
 proof fn totals_keep_floor(items: [Item], dropped: [Bool], floor: Percent) {

@@ -8,6 +8,7 @@ spec fn is_scored_at(category: Category, final: Category, target: Target) -> Boo
     and every i, item in category.items {
       done = final.items[i]
       done.possible == item.possible
+        and done.floor == item.floor
         and done.is_protected == item.is_protected
         and if item.mark is :pending {
           done.mark is :scored(score)
