@@ -149,12 +149,13 @@ then.
 - A student's work has the course's weights, allowances, points and protections. Each mark comes from
   that student's row and that assignment's column, and an excused cell is excused. The first column
   isn't an assignment's, and every other is. There's at least one other.
-- What a zero counts as is its own category's `zero_counts_as` percent of the assignment's points,
-  rounded up to a hundredth. If that's 0, so is the zero.
+- A zero counts as its category's `zero_counts_as` percent of the assignment's points, rounded up to
+  a hundredth. If that field is 0, a zero stays 0.
 - No student's score is above its assignment's limit. Each is the number in its cell, so none is cut
   down to fit.
-- Work is to come just when its cell says so, is blank or has no column. A blank or a missing column is
-  the remaining exam's or, with `--in-progress`, that of an assignment for which no row has a number.
+- Work is to come when its cell says so or is blank, or when it has no column, and never otherwise.
+- Only the remaining exam may be blank or have no column. With `--in-progress`, so may an assignment
+  for which no row has a number.
 - A run that succeeds makes one statement for each student, in order. With `--student`, it makes one
   for the student with that name, and for nobody else. It always makes at least one, and what it
   prints is never empty.
@@ -170,31 +171,35 @@ proved to pass only drops that, going by what each score counts as:
 
 **The statement.** For every one that is made, it's proved that:
 - It's made from a student who was read, and by the course's letters.
-- The grade is the exact weighted mean of those averages, rounded down to two places. Every grade
-  has a letter, which is the highest one that it reaches.
-- In each average, a score below what a zero counts as is lifted to that, and any other counts as
-  it's written. A 0 gives exactly the grade that it would with the score that it counts as in its place.
+- The grade is the exact weighted mean of the categories' averages after the drops, rounded down to
+  two places. Every grade has a letter, which is the highest one that it reaches.
+- A score below what a zero counts as is lifted to that, and any other counts as it's written. So if
+  a zero counts as 50, writing 0 or 50 gives exactly the same grade.
 - Raising scores never lowers the grade, even from 0. Nor does raising what a zero counts as.
 - Excused work never counts as zero, and nor does work to come in the grade so far. The grade is the
-  same as if that work had never been set, and a student with at least some percentage on everything
-  that was scored has at least that grade.
+  same as if that work had never been set. So a student with 80% or more on everything that was
+  scored has a grade of 80% or more, and likewise for any other percentage.
 - With work to come, any scores on it from 0 to full marks give a final grade between the two that are
-  stated. Zeros give just the first, and full marks the second.
-- Each letter above the zeros' letter, lowest first, has a target or is out of reach. At least the
-  target on each assignment to come earns that letter or a better one. One point less, the scores for
-  one percent less, or anything below those, doesn't. A target is in points just when one assignment
-  is to come. It's then a whole number or full marks, and no lower whole number is enough. "Out of
-  reach" means that full marks on all of them aren't.
+  stated. Zeros give exactly the first, and full marks the second.
+- Each letter above the one that zeros would earn is listed, lowest first, with a target or as out of
+  reach. "Out of reach" means that full marks on all that's to come wouldn't earn it.
+- Scoring at least the target on each assignment to come earns that letter or a better one.
+- With one assignment to come, the target is a whole number of points, or full marks. One point less
+  isn't enough, and nor is any whole number below the target.
+- With several, it's a whole percentage. One percent less on each of them isn't enough, even with each
+  score rounded up to a hundredth.
 
 The proofs start at the two files' text, and stop at a statement's numbers, before they're written
-out. They don't say that a run succeeds, or that it can't panic.
+out. They don't say that a run succeeds, or that it can't panic. Nor can they tell that a file is
+complete: a sheet that was cut short, even within its last score, may be accepted as it stands.
 
 **Only tested:**
 - that valid files are accepted, that the other mistakes in them are refused, and the messages
 - that a `max_score`, or a `zero_counts_as` of 0, changes no word of a statement
 - that Python's answers do pass the check
-- reading the command line, opening the right files, writing each statement as text, and the exit
-  codes.
+- that every statement is printed, with the right numbers and notes, such as "dropped" and "counts
+  as", and with the right percentage beside each category
+- reading the command line, opening the right files, and the exit codes.
 
 The tests compare drops, grades and targets with a model that tries every choice of drops.
 test/classes.py does the same for every word that the built program prints for random classes.
