@@ -714,3 +714,21 @@ test "a wrong zero_counts_as is named, and a wrong cell isn't softened" with sce
     )
   })
 }
+
+const line_break = "the student's name has a line break in it, so look for a stray quote"
+
+test "two stray quotes can't swallow a student, whoever was asked for" with scenarios {
+  with_example(() => {
+    write_file("scores.csv", example_scores.replace("Ada", "\"Ada").replace("Ruiz", "Ruiz\""))
+    expect run_command(each("", "--student 'Chen Wei' ") + "course.json scores.csv")
+      == sheet_mistake("line 2: {line_break}")
+  })
+}
+
+test "a line break in a name is reported where its row starts" with scenarios {
+  with_example(() => {
+    name = "Bo{each("\n", "\r", "\r\n", " \n\n ")}Li"
+    expect run_with_row("\"Ann\n\",1,1,1,1,1,1,1,\n\n\"{name}\",1,1,1,1,1,1,1,")
+      == sheet_mistake("line 5: {line_break}")
+  })
+}

@@ -126,6 +126,12 @@ test "a name that can't be seen is no name" {
   expect problem(header + "{name},1,2,3") == "line 2: the student has no name"
 }
 
+test "a line break may be at either end of a name, or in the names' heading" {
+  gap = each("\n", "\r", "\r\n", " \n\u{a0}")
+  text = "\"Full{gap}name\",Étude,Mural\n\"{gap}Ann Lee\",1,2\n\"Bo{gap}\",1,2"
+  expect students(text).map(student => student.name) == ["Ann Lee", "Bo"]
+}
+
 test "a score that's out of range, or would be rounded, is refused" {
   cell = each("-1", "1000000.01", "7.125", "99999999999999999999", "80%", "B+", "1/2", "to  come")
   expect students(header + "Ann,1,{cell},3") fails SheetError {
