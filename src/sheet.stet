@@ -59,6 +59,9 @@ pub fn read(text: Str, course: Course, in_progress: Bool = false) -> List<Studen
   }
 
   claim if succeeds { result.size > 0 and meaning.have_own_names(result) }
+  claim if succeeds {
+    every student in result { meaning.is_on_one_line(student.name) }
+  }
 
   Table { rows, lines, damage } = read_table(text)
   headings = rows.first() else fail (damage else SheetError { line: 1, problem: :no_header })
@@ -229,7 +232,9 @@ fn read_student(
   require row.size == headings.size
   proved require are_columns_of(columns, headings, course)
   claim if succeeds { meaning.is_student_of(result, row, headings, course) }
-  claim if succeeds { keeps_to(columns, row, course) }
+  claim if succeeds {
+    keeps_to(columns, row, course) and meaning.is_on_one_line(result.name)
+  }
 
   name = unicode.trim(row[0])
   if name.is_blank() { fail Problem.no_name }

@@ -218,6 +218,23 @@ test "broken CSV is reported where it is, unless a mistake comes before it" {
   expect problem(header + " ,1,2,3\n\"Bo,1,2,3") == "line 2: the student has no name"
 }
 
+// The quotes go before any two bytes, so between them there may be part of a cell or several rows.
+test "two stray quotes are refused or change nothing, wherever they are" {
+  course = Course.read(rules)
+  text =
+    "Name,Mural,Étude,Final\nAnn Lee,1,2,\nBo,ex,5,6\nCy,7,8,\n".replace("\n", each("\n", "\r\n"))
+  expected = read(text, course)
+  for first in 0..=text.size {
+    for second in first..=text.size {
+      bytes = text.bytes
+      damaged = concat([bytes[..first], "\"", bytes[first..second], "\"", bytes[second..]])
+      quoted = damaged.utf8() else continue  // One of them is inside the É.
+      found = read(quoted, course) catch SheetError(_) { continue }
+      expect found == expected
+    }
+  }
+}
+
 data DrawnRow { etude: Points?, mural: Points?, final: Mark, follows_empty_row: Bool }
 
 fn scored_or_excused(points: Points?) -> Mark {
