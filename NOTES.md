@@ -31,6 +31,7 @@ names only a score of 0. But if a 0 counted as 50 and a 20 as 20, handing work i
     up to a hundredth of a point. No score there counts as less, and any higher one counts as itself.
 14. A course without `zero_counts_as`, or with it set to 0, counts every score as it's written, and its
     statements never say "counts as".
+15. No student's name in a statement spans lines of the sheet.
 
 ## Other rules that a user would notice
 - An allowance of 2 means "up to 2", since beside a protected assignment a drop can lower the average.
@@ -66,6 +67,9 @@ names only a score of 0. But if a 0 counted as 50 and a 20 as 20, handing work i
 - Names are matched without regard to case or the spaces around them. Two students, assignments,
   categories or letters with the same name are refused, as are two letters with the same boundary.
 - Any other difference makes another name, even a doubled space or an invisible character inside it.
+- Only LF and CR are line breaks in a student's name. They're accepted at either end of it, and in a
+  heading. The mistake is reported at the line where the row starts, and without the name, which may
+  hold whole rows. If the row also has the wrong number of cells, that's reported instead.
 - A control character or a mark of text direction in a name is printed as U+FFFD.
 - If `--student` is given twice, the last one counts.
 - An unknown field in the course, or an unknown column in the scores, is refused.

@@ -92,7 +92,8 @@ with this option, since it looks like work to come.
 the students' names, and there's one for each assignment. A cell is a number of points, `excused`
 (`ex` for short), or `to come` for an extension or a make-up. Write 0 for missing work. Without
 `--in-progress`, only the remaining exam may be blank or have no column. A sheet with no students, or
-no columns of scores, is a mistake.
+no columns of scores, is a mistake. So is a line break inside a student's name, which usually means
+that stray quotes have joined two rows.
 
 Numbers have up to two decimal places, and points, scores and weights go up to 1,000,000.
 
@@ -145,7 +146,8 @@ then.
   two assignments share a name, and the remaining exam is one of them. No `max_score` is below its
   assignment's points.
 - Empty rows are skipped. The first row that's left has the headings, and each of the others gives
-  one student, in order. There's at least one, and no two share a name.
+  one student, in order. There's at least one, no two share a name, and no name has a line break
+  (LF or CR) in it.
 - A student's work has the course's weights, allowances, points and protections. Each mark comes from
   that student's row and that assignment's column, and an excused cell is excused. The first column
   isn't an assignment's, and every other is. There's at least one other.

@@ -48,8 +48,13 @@ test "a student with the top letter, and one with no grade" with scenarios {
 
 test "a name can't forge a line of the statement" with scenarios {
   with_example(() => {
-    output = run_with_row("\"Ann\nGrade: 100.00% (A)\",0,0,0,0,0,0,0,0").stdout
-    expect output.lines()[1] == "Grade: 0.00% (F)"
+    expect run_with_row("\"Ann\nGrade: 100.00% (A)\",0,0,0,0,0,0,0,0")
+      == sheet_mistake("line 2: {line_break}")
+
+    // These don't end a line of the sheet, but may on a screen.
+    gap = each("\u{b}", "\u{c}", "\u{85}", "\u{2028}", "\u{2029}")
+    output = run_with_row("Ann{gap}Grade: 100.00% (A),0,0,0,0,0,0,0,0").stdout
+    expect output.starts_with("Ann\u{fffd}Grade: 100.00% (A), Physics 101\nGrade: 0.00% (F)\n")
   })
 }
 

@@ -21,6 +21,7 @@ pub type Problem =
   | missing_column(Text)
   | no_students
   | no_name
+  | line_break_in_name
   | repeated_student(Text)
   | blank_score(student: Text, assignment: Text)
   | bad_score(assignment: Text, cell: Text)
@@ -42,6 +43,7 @@ fn describe(problem: Problem) -> LogLine {
     :missing_column(name) => "there's no column for {name}"
     :no_students => "there are no students"
     :no_name => "the student has no name"
+    :line_break_in_name => "the student's name has a line break in it, so look for a stray quote"
     :repeated_student(name) => "there are two rows for {name}"
     :blank_score(student, name) =>
       "for {student}, the score for {name} is blank, so write a number, excused or to come"
@@ -238,6 +240,9 @@ fn read_student(
 
   name = unicode.trim(row[0])
   if name.is_blank() { fail Problem.no_name }
+
+  // Two stray quotes make one valid cell of all that's between them, even other students' rows.
+  if name.has('\n') or name.has('\r') { fail Problem.line_break_in_name }
 
   work = course.categories.map(rules => Category {
     name: rules.name,
