@@ -104,6 +104,37 @@ test "every grade has to have just one letter" {
     == "one letter has to begin at 0, so that every grade has a letter"
 }
 
+fn with_letters(letters: Str) -> Course {
+  Course.read(
+    `
+      {"name": "Art", "letters": {LETTERS}, "categories": [
+        {"name": "All", "weight": 1, "assignments": [{"name": "Sketch", "points": 1}]}]}
+      `.replace("LETTERS", letters)
+  )
+}
+
+fn problem_with_letters(letters: Str) -> Text {
+  _ = with_letters(letters) catch e { return "{e}" }
+  "nothing"
+}
+
+test "the boundaries have to fall or rise, even if the letters are in alphabetical order" {
+  expect problem_with_letters(`"B+": 87, "B": 83, "B-": 80, "F": 0`) == "nothing"
+  expect problem_with_letters(`"F": 0, "B-": 80, "B": 83, "B+": 87`) == "nothing"
+  expect problem_with_letters(`"A": 90, "B": 83, "B+": 87, "B-": 80, "F": 0`)
+    .starts_with(`the letters A, B and "B+" are out of order`)
+  expect problem_with_letters(`"A": 90, "B": 80, "C": 70, "F": 0, "D": 60`)
+    .starts_with("the letters C, F and D are out of order")
+}
+
+test "the other mistakes in the letters come before their order" {
+  expect problem_with_letters(`"A": 75, "B": 80, "F": 0, "a": 95`) == "the name a is used twice"
+  expect problem_with_letters(`"A": 75, "B": 80, "F": 0, "D": 75`)
+    == "the letters A and D have the same boundary"
+  expect problem_with_letters(`"A": 75, "B": 80, "F": 50`)
+    == "one letter has to begin at 0, so that every grade has a letter"
+}
+
 test "something has to count" {
   expect Course.read(`{"name": "Art", "categories": [], "letters": {"P": 0}}`) fails :no_weight
 

@@ -737,3 +737,16 @@ test "a line break in a name is reported where its row starts" with scenarios {
       == sheet_mistake("line 5: {line_break}")
   })
 }
+
+fn course_mistake(message: Str) -> CommandResult {
+  CommandResult { exit_code: 1, stderr: "gradebook: course.json: {message}\n" }
+}
+
+test "a slip in a boundary can't give a weaker student a better letter" with scenarios {
+  with_example(() => {
+    write_file("course.json", example_course.replace(`"A": 90`, `"A": 75`))
+    expect run_command("course.json scores.csv") == course_mistake(
+      "the letters A, B and C are out of order, so list the boundaries all falling or all rising"
+    )
+  })
+}
