@@ -1,7 +1,8 @@
 // The teacher's rules for a course, which come from a JSON file.
 import json { Json }
 import unicode
-import ./letters { Boundary, Letter, begins_at_zero, have_own_boundaries }
+import ./grade { Percent }
+import ./letters { Boundary, Letter, are_in_order, begins_at_zero, have_own_boundaries, letter_for }
 import ./work { Number, Possible, Weight, WholePercent }
 
 pub type Name = Text where not it.is_blank(), "can't be blank"
@@ -50,12 +51,30 @@ pub type Course {
   // And a letter has just one boundary, so a score below its target can't earn its namesake.
   claim are_distinct_names(@letters.map(letter => letter.name))
 
+  // The teacher's list says which letter is better, and the boundaries agree with it.
+  claim are_in_order(@letters)
+
   // A name can only mean one assignment, so a column or the remaining exam can't stand for two.
   claim have_own_names(@categories)
   claim if @remaining_exam is some(exam) { has_assignment(@categories, exam) }
 
   // No limit refuses full marks, so none refuses a score that a statement gave as a target.
   claim allow_full_marks(@categories)
+
+// **A weaker student never gets a better letter,** which is one that the teacher listed further
+// from the letter that begins at 0.
+pub proof fn weaker_is_never_better(course: Course, weak: Percent, strong: Percent) {
+  require weak <= strong
+
+  spec letters = course.letters
+  claim every lowest in 0..letters.size, i in 0..letters.size, j in 0..letters.size {
+    if letters[lowest].boundary == 0
+        and letter_for(letters, weak) == letters[i]
+        and letter_for(letters, strong) == letters[j] {
+      lowest <= i <= j or j <= i <= lowest
+    }
+  }
+}
 
 pub spec fn is_same_name(one: Str, other: Str) -> Bool {
   unicode.name_key(one) == unicode.name_key(other)

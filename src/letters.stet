@@ -12,6 +12,12 @@ pub spec fn have_own_boundaries(letters: [Letter]) -> Bool {
   every i in 0..letters.size, j in 0..i { letters[i].boundary != letters[j].boundary }
 }
 
+// The boundaries all fall or all rise, so each lies between those of the letters on either side.
+pub spec fn are_in_order(letters: [Letter]) -> Bool {
+  (every i in 0..letters.size, j in 0..i { letters[j].boundary > letters[i].boundary })
+    or every i in 0..letters.size, j in 0..i { letters[j].boundary < letters[i].boundary }
+}
+
 // Returns the highest letter that this grade reaches. The letters may be in any order.
 pub fn letter_for(letters: [Letter], percent: Percent) -> Letter? {
   claim (result is none) == letters.all(letter => percent < letter.boundary)
