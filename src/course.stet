@@ -110,6 +110,7 @@ pub type CourseError =
   | no_weight
   | shared_boundary(Text, Text)
   | no_lowest_letter
+  | out_of_order(Text, Text, Text)
 
 CourseError is Shown {
   fn text(self) -> LogLine {
@@ -121,6 +122,7 @@ CourseError is Shown {
       :no_weight => "no assignment is in a category with a weight above 0"
       :shared_boundary(a, b) => "the letters {a} and {b} have the same boundary"
       :no_lowest_letter => "one letter has to begin at 0, so that every grade has a letter"
+      :out_of_order(a, b, c) => "the letters {a}, {b} and {c} are out of order, so list the boundaries all falling or all rising"
     }
   }
 }
@@ -141,6 +143,7 @@ pub fn Course.read(source: [u8]) -> Course {
   check_max_scores(file.categories)
   check_names(letters.map(letter => letter.name))
   check_letters(letters)
+  check_order(letters)
   Course {
     name: file.name,
     categories: file.categories,
@@ -253,4 +256,18 @@ fn check_letters(letters: [Letter]) {
   }
 
   if not names.has(0) { fail CourseError.no_lowest_letter }
+}
+
+fn check_order(letters: [Letter]) {
+  proved require have_own_boundaries(letters)
+  claim succeeds == are_in_order(letters)
+
+  for i, last in letters {
+    invariant are_in_order(letters[..i])
+
+    [.., first, middle] = letters[..i] else continue
+    if (first.boundary < middle.boundary) != (middle.boundary < last.boundary) {
+      fail CourseError.out_of_order(first.name, middle.name, last.name)
+    }
+  }
 }

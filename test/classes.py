@@ -38,7 +38,7 @@ def random_course(category_count, most_assignments, most_drops, all_points=POINT
     if not any(category["weight"] for category in categories):
         rng.choice(categories)["weight"] = 0.01  # A course with no weight at all is refused.
     exam = rng.choice(rng.choice(categories)["assignments"])["name"]
-    letters = dict(rng.sample(list(LETTERS.items()), len(LETTERS)))
+    letters = dict(sorted(LETTERS.items(), key=lambda letter: letter[1], reverse=rng.random() < 0.5))
     return {"name": "Course", "categories": categories, "remaining_exam": exam, "letters": letters}
 
 
@@ -345,6 +345,22 @@ def check_limits(course):
     ), result.stderr
 
 
+def check_letter_order(course):
+    """Shuffles the letters. Falling or rising, they give the same statements, and otherwise none."""
+    rows = [random_row(course) for _ in range(3)]
+    falling = statements({**course, "letters": LETTERS}, rows)
+    assert statements({**course, "letters": dict(reversed(LETTERS.items()))}, rows) == falling, course
+
+    order = rng.sample(list(LETTERS), len(LETTERS))
+    turns = [three for three in zip(order, order[1:], order[2:]) if sorted(three, key=LETTERS.get)[1] != three[1]]
+    result = run({**course, "letters": {letter: LETTERS[letter] for letter in order}}, rows)
+    if turns:
+        assert (result.returncode, result.stdout) == (1, ""), order
+        assert "the letters {}, {} and {} are out of order".format(*turns[0]) in result.stderr.replace('"', ""), order
+    else:
+        assert result.stdout.split("-" * 60) == falling, order
+
+
 def with_softened_zeros(course, percents):
     return {**course, "categories": [{**each, "zero_counts_as": rng.choice(percents)} for each in course["categories"]]}
 
@@ -419,3 +435,6 @@ assert seen["a lifted zero"] >= 10 and seen["a lifted score"] >= 10, seen
 check_mid_term_promises_are_kept(
     with_softened_zeros(term, [0, 33, 50]), [with_missed_work(row) for row in mid_term_rows(term, 300)]
 )
+
+for _ in range(10):
+    check_letter_order(random_course(rng.randint(1, 3), 6, 3))
