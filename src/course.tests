@@ -135,6 +135,25 @@ test "the other mistakes in the letters come before their order" {
     == "one letter has to begin at 0, so that every grade has a letter"
 }
 
+test "with two or more letters, some boundary is above 1 and at most 100" {
+  expect problem_with_letters(`"P": 0`) == "nothing"
+  expect problem_with_letters("\"P\": {each("1.01", "60", "100")}, \"F\": 0") == "nothing"
+  expect problem_with_letters(`"A+": 105, "A": 90, "D": 0.5, "F": 0`) == "nothing"
+  expect problem_with_letters(
+    each(`"P": 1, "F": 0`, `"F": 0, "P": 100.01`, `"A": 450, "B": 0.8, "F": 0`)
+  ).starts_with("boundaries are percentages")
+}
+
+test "the other mistakes in the letters come before their scale" {
+  expect problem_with_letters(`"A": 0.9, "a": 0.8, "F": 0`) == "the name a is used twice"
+  expect problem_with_letters(`"A": 0.9, "B": 0.9, "F": 0`)
+    == "the letters A and B have the same boundary"
+  expect problem_with_letters(each(`"A": 450, "B": 400`, `"P": 0.5`, ""))
+    == "one letter has to begin at 0, so that every grade has a letter"
+  expect problem_with_letters(`"A": 0.75, "B": 0.8, "F": 0`)
+    .starts_with("the letters A, B and F are out of order")
+}
+
 test "something has to count" {
   expect Course.read(`{"name": "Art", "categories": [], "letters": {"P": 0}}`) fails :no_weight
 

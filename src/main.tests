@@ -750,3 +750,14 @@ test "a slip in a boundary can't give a weaker student a better letter" with sce
     )
   })
 }
+
+test "boundaries written as fractions or points can't give everyone one letter" with scenarios {
+  with_example(() => {
+    letters =
+      each(`"A": 0.9, "B": 0.8, "C": 0.7, "D": 0.6`, `"A": 450, "B": 400, "C": 350, "D": 300`)
+    course = biology.replace(`"A": 90, "B": 80, "C": 70, "D": 60`, letters)
+    expect run_with_files(course, biology_header + "Ada,10,15,70,\n") == course_mistake(
+      "boundaries are percentages, such as 90, so at least one has to be above 1 and at most 100"
+    )
+  })
+}
