@@ -2,7 +2,10 @@
 import json { Json }
 import unicode
 import ./grade { Percent }
-import ./letters { Boundary, Letter, are_in_order, begins_at_zero, have_own_boundaries, letter_for }
+import ./letters {
+  Boundary, Letter, are_in_order, begins_at_zero, have_own_boundaries, letter_for,
+  tell_students_apart,
+}
 import ./work { Number, Possible, Weight, WholePercent }
 
 pub type Name = Text where not it.is_blank(), "can't be blank"
@@ -53,6 +56,9 @@ pub type Course {
 
   // The teacher's list says which letter is better, and the boundaries agree with it.
   claim are_in_order(@letters)
+
+  // The letters are on the same scale as the grades, or the whole class would get the same one.
+  claim tell_students_apart(@letters)
 
   // A name can only mean one assignment, so a column or the remaining exam can't stand for two.
   claim have_own_names(@categories)

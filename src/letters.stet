@@ -18,6 +18,11 @@ pub spec fn are_in_order(letters: [Letter]) -> Bool {
     or every i in 0..letters.size, j in 0..i { letters[j].boundary < letters[i].boundary }
 }
 
+// If there's a choice of letters, a student with 1% and one with full marks get different ones.
+pub spec fn tell_students_apart(letters: [Letter]) -> Bool {
+  letters.size < 2 or letter_for(letters, 1) != letter_for(letters, 100)
+}
+
 // Returns the highest letter that this grade reaches. The letters may be in any order.
 pub fn letter_for(letters: [Letter], percent: Percent) -> Letter? {
   claim (result is none) == letters.all(letter => percent < letter.boundary)
