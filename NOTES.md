@@ -34,6 +34,8 @@ names only a score of 0. But if a 0 counted as 50 and a 20 as 20, handing work i
 15. No student's name in a statement spans lines of the sheet.
 16. In an accepted course, each letter's boundary lies between those of the letters listed on either
     side of it. So a weaker student never gets a better letter.
+17. A course with two or more letters has a boundary above 1 and no higher than 100. So a grade of 1%
+    and one of 100% get different letters.
 
 ## Other rules that a user would notice
 - An allowance of 2 means "up to 2", since beside a protected assignment a drop can lower the average.
@@ -67,7 +69,8 @@ names only a score of 0. But if a 0 counted as 50 and a 20 as 20, handing work i
   other columns, and none is an assignment's, the message names the first of them instead.
 - An assignment is worth more than 0 points. A category may have a weight of 0, but not all may.
 - Letters that are out of order are reported by the first three in a row that neither rise nor fall.
-  A repeated name, a shared boundary or the lack of a letter at 0 is reported before that.
+  A repeated name, a shared boundary or the lack of a letter at 0 is reported before that, and
+  boundaries that aren't percentages after it.
 - Names are matched without regard to case or the spaces around them. Two students, assignments,
   categories or letters with the same name are refused, as are two letters with the same boundary.
 - Any other difference makes another name, even a doubled space or an invisible character inside it.

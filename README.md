@@ -86,7 +86,7 @@ with this option, since it looks like work to come.
 | `categories` | Each has a `name`, a `weight`, its `assignments`, and optionally the most `drops` allowed and `zero_counts_as` (see below). |
 | `assignments` | Each has a `name` and its `points`. With `"protected": true`, it's never dropped. An optional `max_score` sets its limit (see below). |
 | `remaining_exam` | Optional: the name of an assignment that may always be blank or have no column. |
-| `letters` | The percentage at which each letter begins. One has to begin at 0. List them with their boundaries all falling or all rising, so B+, B, B- and not B, B+, B-. |
+| `letters` | The percentage at which each letter begins. One has to begin at 0. List them with their boundaries all falling or all rising, so B+, B, B- and not B, B+, B-. Write 90, and not 0.9 or a number of points: with two or more letters, some boundary has to be above 1 and at most 100. |
 
 **The scores** are CSV in UTF-8, as in [example/scores.csv](example/scores.csv). The first column has
 the students' names, and there's one for each assignment. A cell is a number of points, `excused`
@@ -147,6 +147,7 @@ then.
   assignment's points.
 - The letters' boundaries all fall or all rise, so each lies between those listed on either side of
   it. A lower grade never gets a better letter, which is one listed further from the letter at 0.
+- With two or more letters, a grade of 1% and one of 100% get different ones.
 - Empty rows are skipped. The first row that's left has the headings, and each of the others gives
   one student, in order. There's at least one, no two share a name, and no name has a line break
   (LF or CR) in it.

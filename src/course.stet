@@ -117,6 +117,7 @@ pub type CourseError =
   | shared_boundary(Text, Text)
   | no_lowest_letter
   | out_of_order(Text, Text, Text)
+  | not_percentages
 
 CourseError is Shown {
   fn text(self) -> LogLine {
@@ -129,6 +130,8 @@ CourseError is Shown {
       :shared_boundary(a, b) => "the letters {a} and {b} have the same boundary"
       :no_lowest_letter => "one letter has to begin at 0, so that every grade has a letter"
       :out_of_order(a, b, c) => "the letters {a}, {b} and {c} are out of order, so list the boundaries all falling or all rising"
+      :not_percentages =>
+        "boundaries are percentages, such as 90, so at least one has to be above 1 and at most 100"
     }
   }
 }
@@ -150,6 +153,7 @@ pub fn Course.read(source: [u8]) -> Course {
   check_names(letters.map(letter => letter.name))
   check_letters(letters)
   check_order(letters)
+  check_scale(letters)
   Course {
     name: file.name,
     categories: file.categories,
@@ -275,5 +279,14 @@ fn check_order(letters: [Letter]) {
     if (first.boundary < middle.boundary) != (middle.boundary < last.boundary) {
       fail CourseError.out_of_order(first.name, middle.name, last.name)
     }
+  }
+}
+
+// Catches boundaries that were written as fractions, as weights may be, or as points.
+fn check_scale(letters: [Letter]) {
+  claim succeeds == tell_students_apart(letters)
+
+  if letters.size >= 2 and not letters.any(letter => 1 < letter.boundary <= 100) {
+    fail CourseError.not_percentages
   }
 }
