@@ -761,3 +761,79 @@ test "boundaries written as fractions or points can't give everyone one letter" 
     )
   })
 }
+
+test "a second row for a student is refused, however the name is spaced" with scenarios {
+  with_example(() => {
+    gap = each("  ", "\u{a0}")
+    write_file("scores.csv", concat([example_scores, "Ada{gap}Okafor,2,50,90,45,17,excused,90,\n"]))
+    result = run_command("course.json scores.csv")
+    expect result.exit_code == 1 and result.stdout == ""
+    expect result.stderr.starts_with("gradebook: scores.csv: line 5: there are two rows for \"Ada")
+  })
+}
+
+const essay = `
+  {"name": "Seminar", "categories": [{"name": "All", "weight": 1, "assignments": [
+    {"name": "Long essay", "points": 10}, {"name": "Final", "points": 10}]}],
+  "remaining_exam": "Final", "letters": {"Pass": 60, "Fail": 0}}
+  `
+
+test "names are matched whatever their spaces, and printed as written" with scenarios {
+  with_example(() => {
+    course = essay
+      .replace(`"name": "Final"`, `"name": "Final exam"`)
+      .replace(`_exam": "Final"`, `_exam": "final  exam"`)
+    scores = "Student,Long\u{a0}essay\nBen Ruiz,9\nAda \u{a0}Okafor,8\n"
+    stdout = """
+      Ada \u{a0}Okafor, Seminar
+      Grade so far: 80.00% (Pass)
+
+      All (weight 1): 8 of 10, 80.00%
+        Long essay  8 of 10
+        Final exam  to come
+
+      Final grade with 0 on all that's to come: 40.00% (Fail)
+      Final grade with full marks on it: 90.00% (Pass)
+
+      Score needed on Final exam:
+        Pass  4 of 10
+
+      """
+    expect run_with_files(course, scores, "--student 'ada okafor'") == CommandResult { stdout }
+  })
+}
+
+test "a name without its space is another name, and a letter may begin above 100" with scenarios {
+  with_example(() => {
+    course = essay.replace(`"Pass": 60, "Fail": 0`, `"F": 0, "B": 80, "A": 90, "A+": 105`)
+    scores = "\"Student\nname\",Long essay,Final\n\"Okafor, Ada\n\",11,10\nAda Li,8,9\nAdaLi,7,8\n"
+    stdout = """
+      Okafor, Ada, Seminar
+      Grade: 105.00% (A+)
+
+      All (weight 1): 21 of 20, 105.00%
+        Long essay  11 of 10  extra credit
+        Final       10 of 10
+
+      ------------------------------------------------------------
+
+      Ada Li, Seminar
+      Grade: 85.00% (B)
+
+      All (weight 1): 17 of 20, 85.00%
+        Long essay  8 of 10
+        Final       9 of 10
+
+      ------------------------------------------------------------
+
+      AdaLi, Seminar
+      Grade: 75.00% (F)
+
+      All (weight 1): 15 of 20, 75.00%
+        Long essay  7 of 10
+        Final       8 of 10
+
+      """
+    expect run_with_files(course, scores) == CommandResult { stdout }
+  })
+}
