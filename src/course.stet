@@ -82,8 +82,9 @@ pub proof fn weaker_is_never_better(course: Course, weak: Percent, strong: Perce
   }
 }
 
+// Two names are the same if they have the same words, apart from case.
 pub spec fn is_same_name(one: Str, other: Str) -> Bool {
-  unicode.name_key(one) == unicode.name_key(other)
+  unicode.words(unicode.name_key(one)) == unicode.words(unicode.name_key(other))
 }
 
 spec fn are_distinct_names(names: [Text]) -> Bool {
