@@ -36,6 +36,7 @@ names only a score of 0. But if a 0 counted as 50 and a 20 as 20, handing work i
     side of it. So a weaker student never gets a better letter.
 17. A course with two or more letters has a boundary above 1 and no higher than 100. So a grade of 1%
     and one of 100% get different letters.
+18. No two statements are for names that differ only in case, or in the length or kind of their spaces.
 
 ## Other rules that a user would notice
 - An allowance of 2 means "up to 2", since beside a protected assignment a drop can lower the average.
@@ -71,9 +72,12 @@ names only a score of 0. But if a 0 counted as 50 and a 20 as 20, handing work i
 - Letters that are out of order are reported by the first three in a row that neither rise nor fall.
   A repeated name, a shared boundary or the lack of a letter at 0 is reported before that, and
   boundaries that aren't percentages after it.
-- Names are matched without regard to case or the spaces around them. Two students, assignments,
-  categories or letters with the same name are refused, as are two letters with the same boundary.
-- Any other difference makes another name, even a doubled space or an invisible character inside it.
+- Two students, assignments, categories or letters with the same name are refused, as are two letters
+  with the same boundary.
+- White space in a name is Unicode's, so it includes tabs, and a line break in a heading. It doesn't
+  include zero-width characters.
+- Case is by Unicode's default rules, so STRASSE is Straße, but the Turkish IŞIK isn't Işık. An accent
+  makes another name, whether it was typed with its letter or after it.
 - Only LF and CR are line breaks in a student's name. They're accepted at either end of it, and in a
   heading. The mistake is reported at the line where the row starts, and without the name, which may
   hold whole rows. If the row also has the wrong number of cells, that's reported instead.

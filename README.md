@@ -95,6 +95,10 @@ the students' names, and there's one for each assignment. A cell is a number of 
 no columns of scores, is a mistake. So is a line break inside a student's name, which usually means
 that stray quotes have joined two rows.
 
+**Names are matched** without regard to case or the white space around them, and any run of white space
+inside one counts as a single space, no-break spaces included. "AdaOkafor" is still another name than
+"Ada Okafor". That goes for every kind of name, and for `--student`. Names are printed as written.
+
 Numbers have up to two decimal places, and points, scores and weights go up to 1,000,000.
 
 **Each assignment has a limit,** which is twice its points. A score above it is a mistake, and stops
@@ -164,8 +168,9 @@ then.
 - A run that succeeds makes one statement for each student, in order. With `--student`, it makes one
   for the student with that name, and for nobody else. It always makes at least one, and what it
   prints is never empty.
+- In all of these, two names are the same just when they have the same words, apart from case.
 
-These rest on Stet's libraries for what JSON, CSV and a number mean, and for when two names match.
+These rest on Stet's libraries for what JSON, CSV and a number mean, and for a name's case and words.
 
 **The drops.** Python finds them (src/search.py), and nothing is proved about it. Its answer is
 **checked on every call**, and the command stops without a statement if that fails. The check is

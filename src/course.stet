@@ -1,11 +1,11 @@
 // The teacher's rules for a course, which come from a JSON file.
 import json { Json }
-import unicode
 import ./grade { Percent }
 import ./letters {
   Boundary, Letter, are_in_order, begins_at_zero, have_own_boundaries, letter_for,
   tell_students_apart,
 }
+import ./names { NameKey, is_same_name, key_of }
 import ./work { Number, Possible, Weight, WholePercent }
 
 pub type Name = Text where not it.is_blank(), "can't be blank"
@@ -80,11 +80,6 @@ pub proof fn weaker_is_never_better(course: Course, weak: Percent, strong: Perce
       lowest <= i <= j or j <= i <= lowest
     }
   }
-}
-
-// Two names are the same if they have the same words, apart from case.
-pub spec fn is_same_name(one: Str, other: Str) -> Bool {
-  unicode.words(unicode.name_key(one)) == unicode.words(unicode.name_key(other))
 }
 
 spec fn are_distinct_names(names: [Text]) -> Bool {
@@ -181,19 +176,19 @@ pub fn Course.assignments(self) -> List<Assignment> {
 }
 
 pub fn Course.is_remaining_exam(self, assignment: Assignment) -> Bool {
-  @remaining_exam is some(exam) and unicode.name_key(exam) == unicode.name_key(assignment.name)
+  @remaining_exam is some(exam) and key_of(exam) == key_of(assignment.name)
 }
 
 fn check_names(names: [Text]) {
   claim succeeds == are_distinct_names(names)
 
-  var seen = Set<Text>()
+  var seen = Set<NameKey>()
   for i, name in names {
-    invariant every key: Text {
-      seen.has(key) == any earlier in names[..i] { unicode.name_key(earlier) == key }
+    invariant every key: NameKey {
+      seen.has(key) == any earlier in names[..i] { key_of(earlier) == key }
     }
 
-    if not seen.add(unicode.name_key(name)) { fail CourseError.repeated_name(name) }
+    if not seen.add(key_of(name)) { fail CourseError.repeated_name(name) }
   }
 }
 
@@ -201,12 +196,12 @@ fn check_assignments(categories: [CategoryRules], remaining_exam: Name?) {
   claim if succeeds { have_own_names(categories) }
   claim if succeeds and remaining_exam is some(exam) { has_assignment(categories, exam) }
 
-  var places = Map<Text, (Int, Int)>()
+  var places = Map<NameKey, (Int, Int)>()
   for c, category in categories {
     for i, assignment in category.assignments {
       invariant are_listed_up_to(places, categories, c, i)
 
-      key = unicode.name_key(assignment.name)
+      key = key_of(assignment.name)
       if places.has(key) { fail CourseError.repeated_name(assignment.name) }
       places[key] = (c, i)
     }
@@ -216,25 +211,25 @@ fn check_assignments(categories: [CategoryRules], remaining_exam: Name?) {
     fail CourseError.no_weight
   }
 
-  if remaining_exam is some(exam) and not places.has(unicode.name_key(exam)) {
+  if remaining_exam is some(exam) and not places.has(key_of(exam)) {
     fail CourseError.unknown_exam(exam)
   }
 }
 
 // `places` says where each assignment before this position is, and has only the course's names.
 spec fn are_listed_up_to(
-  places: Map<Text, (Int, Int)>,
+  places: Map<NameKey, (Int, Int)>,
   categories: [CategoryRules],
   category: Int,
   assignment: Int,
 ) -> Bool {
   (every c, rules in categories, i, each in rules.assignments {
     if c < category or (c == category and i < assignment) {
-      places.get(unicode.name_key(each.name)) == (c, i)
+      places.get(key_of(each.name)) == (c, i)
     }
   })
     and every key, _ in places {
-      any rules in categories, each in rules.assignments { unicode.name_key(each.name) == key }
+      any rules in categories, each in rules.assignments { key_of(each.name) == key }
     }
 }
 

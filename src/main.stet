@@ -3,9 +3,9 @@
 // Prints a statement for each student.
 import cli
 import io
-import unicode
 import ./average { WrongDrops }
-import ./course { Course, is_same_name }
+import ./course { Course }
+import ./names { is_same_name, key_of }
 import ./report
 import ./sheet
 import ./statement { Statement }
@@ -49,7 +49,7 @@ fn chosen(take students: List<Student>, wanted: Text?) -> List<Student> {
   claim if succeeds { result == asked_for(old students, wanted) }
 
   name = wanted else return students
-  students.retain(student => unicode.name_key(student.name) == unicode.name_key(name))
+  students.retain(student => key_of(student.name) == key_of(name))
   if students.is_empty() {
     fail Failure { fault: :bad_input, message: "there's no student named {name}" }
   }

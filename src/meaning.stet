@@ -2,7 +2,8 @@
 // call it.
 import csv
 import unicode
-import ./course { Assignment, Course, has_assignment, is_same_name }
+import ./course { Assignment, Course, has_assignment }
+import ./names { is_same_name }
 import ./work { Item, Mark, Number, Student, WholePercent }
 
 // The rows are the text's, as RFC 4180 divides it, without the empty ones.

@@ -2,8 +2,9 @@
 // names, and each of the others is headed by an assignment's name.
 import csv
 import unicode
-import ./course { Assignment, Course, is_same_name }
+import ./course { Assignment, Course }
 import ./meaning
+import ./names { NameKey, is_same_name, key_of }
 import ./work { Category, Item, Mark, Number, Points, Student, WholePercent, share_of, short }
 
 part proofs/sheet
@@ -71,7 +72,7 @@ pub fn read(text: Str, course: Course, in_progress: Bool = false) -> List<Studen
     fail SheetError { line: lines[0], problem }
   }
 
-  var students = List<Student>(), names = Set<Text>()
+  var students = List<Student>(), names = Set<NameKey>()
   for at in 1..rows.size {
     invariant students.size == at - 1
     invariant every i, student in students {
@@ -82,7 +83,7 @@ pub fn read(text: Str, course: Course, in_progress: Bool = false) -> List<Studen
       rows[r].size == headings.size and keeps_to(columns, rows[r], course)
     }
 
-    invariant every student in students { names.has(unicode.name_key(student.name)) }
+    invariant every student in students { names.has(key_of(student.name)) }
 
     line = lines[at]
     if rows[at].size != headings.size {
@@ -93,7 +94,7 @@ pub fn read(text: Str, course: Course, in_progress: Bool = false) -> List<Studen
       fail SheetError { line, problem }
     }
 
-    if not names.add(unicode.name_key(student.name)) {
+    if not names.add(key_of(student.name)) {
       fail SheetError { line, problem: :repeated_student(student.name) }
     }
 
@@ -175,22 +176,20 @@ fn find_columns(rows: [List<Text>], course: Course, in_progress: Bool) -> Map<Te
 
   headings = rows[0]
   assignments = course.assignments()
-  known = Set.of(assignments.map(assignment => unicode.name_key(assignment.name)))
-  if known.has(unicode.name_key(headings[0])) { fail Problem.scores_for_names(headings[0]) }
+  known = Set.of(assignments.map(assignment => key_of(assignment.name)))
+  if known.has(key_of(headings[0])) { fail Problem.scores_for_names(headings[0]) }
 
   // In a bare list of names, the first student would be taken for a heading.
   if headings.size == 1 { fail Problem.no_columns }
 
-  var positions = Map<Text, Size>()
+  var positions = Map<NameKey, Size>()
   for position in 1..headings.size {
     // The headings so far are right, and `positions` has just the assignments among them.
     invariant meaning.are_headings_of(headings[..position], course)
-    invariant every at in 1..position { positions.get(unicode.name_key(headings[at])) == at }
-    invariant every key, at in positions {
-      1 <= at < position and unicode.name_key(headings[at]) == key
-    }
+    invariant every at in 1..position { positions.get(key_of(headings[at])) == at }
+    invariant every key, at in positions { 1 <= at < position and key_of(headings[at]) == key }
 
-    key = unicode.name_key(headings[position])
+    key = key_of(headings[position])
     if key.is_empty() { fail Problem.blank_heading(position + 1) }
     if not known.has(key) { fail Problem.unknown_column(headings[position]) }
     if positions.has(key) { fail Problem.repeated_column(headings[position]) }
@@ -205,7 +204,7 @@ fn find_columns(rows: [List<Text>], course: Course, in_progress: Bool) -> Map<Te
         and column.may_be_blank == meaning.may_be_blank(name, rows, course, in_progress)
     }
 
-    position = positions.get(unicode.name_key(assignment.name))
+    position = positions.get(key_of(assignment.name))
     may_be_blank = course.is_remaining_exam(assignment)
       or (in_progress and not (position is some(at) and has_number(rows, at)))
     if position is none and not may_be_blank { fail Problem.missing_column(assignment.name) }

@@ -61,6 +61,17 @@ test "columns are found by name, in any order or case" {
   expect marks("Who, final ,MURAL,éTUDE\r\nAnn, 3 ,2,1\r\n") == [:scored(1), :scored(2), :scored(3)]
 }
 
+test "a heading may be wrapped, but not run together or broken by an invisible character" {
+  course = Course.read(rules.replace("Mural", "Wall art"))
+  expect marks_of(read("Name,Étude,\"Wall{each("\n", " \r\n")}art\"\nAnn,1,2", course)[0])
+    == [:scored(1), :scored(2), :pending]
+  heading = each("Wallart", "Wall\u{200b}art", "Wall \u{feff}art")
+  expect read("Name,Étude,{heading}\nAnn,1,2", course) fails SheetError {
+    line: 1,
+    problem: :unknown_column(_),
+  }
+}
+
 test "excused work isn't read as a zero" {
   expect marks(header + "Ann,{each("excused", "Excused", "EX")},0,ex")
     == [:excused, :scored(0), :excused]

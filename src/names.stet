@@ -1,0 +1,18 @@
+// When two names are the same, whether they're of students, assignments, categories or letters.
+import unicode
+
+pub type NameKey = List<Text>
+
+// Returns what a name is matched by. Print the name as it was written, and not its key.
+pub fn key_of(name: Str) -> NameKey {
+  unicode.words(unicode.name_key(name)).map(word => Text(word))
+}
+
+pub spec fn is_same_name(one: Str, other: Str) -> Bool { key_of(one) == key_of(other) }
+
+// **Two names are the same just when they have the same words,** apart from case. So the length
+// and kind of their spaces make no difference, but where the spaces are does.
+pub proof fn only_words_count(one: Str, other: Str) {
+  claim is_same_name(one, other)
+    == (unicode.words(unicode.name_key(one)) == unicode.words(unicode.name_key(other)))
+}
