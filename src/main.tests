@@ -907,3 +907,27 @@ test "wherever names are matched, only their words count" (first: Spelling, seco
     expect chosen(students, other) fails Failure { fault: :bad_input, .. }
   }
 }
+
+test "a mark of text direction is printed as U+FFFD in the tables too" with scenarios {
+  with_example(() => {
+    course =
+      essay.replace("Final", `Fi\u200enal`).replace(`"Pass"`, `"Merit\u061c": 85, "Pa\u200fss"`)
+    stdout = """
+      Ada, Seminar
+      Grade so far: 80.00% (Pa\u{fffd}ss)
+
+      All (weight 1): 8 of 10, 80.00%
+        Long essay  8 of 10
+        Fi\u{fffd}nal      to come
+
+      Final grade with 0 on all that's to come: 40.00% (Fail)
+      Final grade with full marks on it: 90.00% (Merit\u{fffd})
+
+      Score needed on Fi\u{fffd}nal:
+        Pa\u{fffd}ss   4 of 10
+        Merit\u{fffd}  9 of 10
+
+      """
+    expect run_with_files(course, "Student,Long essay\nAda,8\n") == CommandResult { stdout }
+  })
+}
