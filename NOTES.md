@@ -81,7 +81,8 @@ names only a score of 0. But if a 0 counted as 50 and a 20 as 20, handing work i
 - Only LF and CR are line breaks in a student's name. They're accepted at either end of it, and in a
   heading. The mistake is reported at the line where the row starts, and without the name, which may
   hold whole rows. If the row also has the wrong number of cells, that's reported instead.
-- A control character or a mark of text direction in a name is printed as U+FFFD.
+- A control character or a mark of text direction in a name is printed as U+FFFD, wherever it is in a
+  statement. A message about a mistake writes it as an escape, so that it can be found.
 - If `--student` is given twice, the last one counts.
 - An unknown field in the course, or an unknown column in the scores, is refused.
 - The column of students' names may have any heading but an assignment's name.

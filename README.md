@@ -209,6 +209,7 @@ complete: a sheet that was cut short, even within its last score, may be accepte
 - that Python's answers do pass the check
 - that every statement is printed, with the right numbers and notes, such as "dropped" and "counts
   as", and with the right percentage beside each category
+- that a name is printed in the same way throughout a statement, with the columns lined up
 - reading the command line, opening the right files, and the exit codes.
 
 The tests compare drops, grades and targets with a model that tries every choice of drops.

@@ -90,5 +90,7 @@ fn goal_lines(outlook: Outlook) -> List<Text> {
 }
 
 fn indented_table(rows: [List<Text>], alignments: [unicode.Align]) -> List<Text> {
-  unicode.format_table(rows, alignments).lines().map(line => "  {line.trim_end()}")
+  // Left to itself, format_table would leave out some direction marks that other lines replace.
+  shown = rows.map(row => row.map(cell => printf.replace_control_chars(cell)))
+  unicode.format_table(shown, alignments).lines().map(line => "  {line.trim_end()}")
 }
