@@ -1,11 +1,5 @@
 # Notes
 
-## Open question
-**Should a score between 0 and what a zero counts as be lifted too?** The ticket for `zero_counts_as`
-names only a score of 0. But if a 0 counted as 50 and a 20 as 20, handing work in would cost a student
-30 points, against rules 3 and 12. So for now the 20 counts as 50 too, and the statement says
-"20 of 100  counts as 50". If it should stay 20, rules 3, 6 and 12 need an exception.
-
 ## Rules that must always hold
 1. No other choice of drops that I'm allowed would give me a higher average.
 2. A protected assignment is never dropped, and I never get more drops than the allowance.

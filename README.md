@@ -110,6 +110,13 @@ accepted, and changes no grade, drop or target.
 **A slip within the limit isn't caught.** Out of 100 points, 700 typed for 70 is refused, but 170 is
 taken as extra credit, and 7 as a low score.
 
+**Nor are these,** since the files can't settle them, and there are no warnings:
+- a slip in a weight, such as 5 for 50
+- a slip in a boundary that keeps the order, such as 85 for 95
+- zeros that stand for unmarked work, which count as scores
+- a row such as "Points Possible", which is taken for a student
+- a name that's repeated with a zero-width character in it, which is taken for another name.
+
 ## Softening a zero
 A category may have `zero_counts_as`, a whole percentage from 0 to 100. A score of 0 there counts as
 that percentage of the assignment's points, rounded up to a hundredth of a point, so 33% of 12.5 is

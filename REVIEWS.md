@@ -1,4 +1,5 @@
 # Reviews
+The owner has since answered every question below. README.md and NOTES.md say what holds today.
 
 ## 2027-01-07, at d2b6bfe
 **No bug found.**
