@@ -269,6 +269,7 @@ fn check_order(letters: [Letter]) {
   claim succeeds == are_in_order(letters)
 
   for i, last in letters {
+    // If no three in a row have turned so far, then all of those letters go the same way.
     invariant are_in_order(letters[..i])
 
     [.., first, middle] = letters[..i] else continue
