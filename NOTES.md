@@ -71,7 +71,7 @@
 - White space in a name is Unicode's, so it includes tabs, and a line break in a heading. It doesn't
   include zero-width characters.
 - Case is by Unicode's default rules, so STRASSE is Straße, but the Turkish IŞIK isn't Işık. An accent
-  makes another name, whether it was typed with its letter or after it.
+  makes another name, but é is the same whether it's typed as one character or two.
 - Only LF and CR are line breaks in a student's name. They're accepted at either end of it, and in a
   heading. The mistake is reported at the line where the row starts, and without the name, which may
   hold whole rows. If the row also has the wrong number of cells, that's reported instead.

@@ -86,7 +86,11 @@ with this option, since it looks like work to come.
 | `categories` | Each has a `name`, a `weight`, its `assignments`, and optionally the most `drops` allowed and `zero_counts_as` (see below). |
 | `assignments` | Each has a `name` and its `points`. With `"protected": true`, it's never dropped. An optional `max_score` sets its limit (see below). |
 | `remaining_exam` | Optional: the name of an assignment that may always be blank or have no column. |
-| `letters` | The percentage at which each letter begins. One has to begin at 0. List them with their boundaries all falling or all rising, so B+, B, B- and not B, B+, B-. Write 90, and not 0.9 or a number of points: with two or more letters, some boundary has to be above 1 and at most 100. |
+| `letters` | The percentage at which each letter begins. One has to begin at 0. |
+
+List the letters with their boundaries all falling or all rising, so B+, B, B- and not B, B+, B-.
+Write a boundary as 90, and not as 0.9 or a number of points. With two or more letters, at least one
+boundary has to be above 1 and at most 100.
 
 **The scores** are CSV in UTF-8, as in [example/scores.csv](example/scores.csv). The first column has
 the students' names, and there's one for each assignment. A cell is a number of points, `excused`
@@ -96,8 +100,8 @@ no columns of scores, is a mistake. So is a line break inside a student's name, 
 that stray quotes have joined two rows.
 
 **Names are matched** without regard to case or the white space around them, and any run of white space
-inside one counts as a single space, no-break spaces included. "AdaOkafor" is still another name than
-"Ada Okafor". That goes for every kind of name, and for `--student`. Names are printed as written.
+inside one counts as a single space, no-break spaces included. That goes for every kind of name, and
+for `--student`. "AdaOkafor" and "Ada Okafor" are still two names. Names are printed as written.
 
 Numbers have up to two decimal places, and points, scores and weights go up to 1,000,000.
 
