@@ -45,8 +45,8 @@ pub fn best_average(category: Category) -> Ratio? {
   best
 }
 
-// Returns each best choice that also keeps to NOTES.md: only a score below the average is dropped,
-// and of two that fall equally short, the first.
+// Returns each best choice that also keeps to README.md: only a score below the average is
+// dropped, and of two that fall equally short, the first.
 pub fn right_choices(category: Category) -> List<List<Int>> {
   best = best_average(category) else return [[]]
   shortfalls = category.items.map(item => {

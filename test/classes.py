@@ -162,7 +162,7 @@ def exact_grade(course, row):
 
 
 def right_choice(category, row):
-    """Returns what's left after the best drops. NOTES.md says which, if several are as good."""
+    """Returns what's left after the best drops. README.md says which, if several are as good."""
     choices = allowed_choices(category, row)
     best = best_average(category, row)
     best_choices = [kept for kept in choices if average(kept, row) == best]
