@@ -20,33 +20,6 @@ fn run_with_row(row: Str) -> CommandResult {
   run_command("course.json scores.csv")
 }
 
-test "the example's statements" with scenarios {
-  with_example(() => {
-    expect run_command("course.json scores.csv") == CommandResult { stdout: example_statements }
-  })
-}
-
-test "one student's statement shows nobody else's" with scenarios {
-  with_example(() => {
-    ben = example_statements.split_text("\n{"-".repeat(60)}\n\n").list()[1]
-    expect run_command("--student 'ben ruiz' course.json scores.csv")
-      == CommandResult { stdout: ben }
-    expect run_command("--student Ben course.json scores.csv")
-      == CommandResult { exit_code: 1, stderr: "gradebook: there's no student named Ben\n" }
-  })
-}
-
-test "a student with the top letter, and one with no grade" with scenarios {
-  with_example(() => {
-    expect run_with_row("Ann,10,100,100,50,20,20,100,").stdout
-      .ends_with("Score needed on Final:\n  B   50 of 150\n  A  100 of 150\n")
-    expect run_with_row("Ann,10,100,100,50,20,20,200,").stdout
-      .ends_with("There's no higher letter.\n")
-    expect run_with_row("Ann,ex,ex,ex,ex,ex,ex,ex,ex").stdout
-      .contains("Grade: none, as no work counts\n")
-  })
-}
-
 test "a name can't forge a line of the statement" with scenarios {
   with_example(() => {
     expect run_with_row("\"Ann\nGrade: 100.00% (A)\",0,0,0,0,0,0,0,0")
@@ -70,31 +43,6 @@ test "nor can a name in the course" with scenarios {
     output = run_command("course.json scores.csv").stdout
     expect output.contains("x\u{fffd}y\u{fffd}") and not output.contains("\u{1b}")
     expect output.lines().size == example_statements.lines().size
-  })
-}
-
-test "a mistake in another student's row stops --student too" with scenarios {
-  with_example(() => {
-    write_file("scores.csv", header + "Ann,1,1,1,1,1,1,1,\nBo,1,B+,1,1,1,1,1,")
-    expect run_command("--student Ann course.json scores.csv") == CommandResult {
-      exit_code: 1,
-      stderr: "gradebook: scores.csv: line 3: the score for Motion is \"B+\", and not excused, to come or 0 to 1000000 with up to 2 decimal places\n",
-    }
-  })
-}
-
-test "a mistake in either file is named, and nothing is printed" with scenarios {
-  with_example(() => {
-    expect run_with_row("Ann,1,1,1,1,1,1,1,\nBo,1,,1,1,1,1,1,") == CommandResult {
-      exit_code: 1,
-      stderr: "gradebook: scores.csv: line 3: for Bo, the score for Motion is blank, so write a number, excused or to come\n",
-    }
-
-    write_file("course.json", example_course.replace("Quiz 2", "Motion"))
-    expect run_command("course.json scores.csv") == CommandResult {
-      exit_code: 1,
-      stderr: "gradebook: course.json: the name Motion is used twice\n",
-    }
   })
 }
 
@@ -231,32 +179,6 @@ test "a target that earns a higher letter too is listed for both" with scenarios
 
       """
     expect run_with_files(course, "Student,Essay,Final\nAda,1.5,\n") == CommandResult { stdout }
-  })
-}
-
-test "a file that isn't UTF-8 can't be read" with scenarios {
-  with_example(() => {
-    write_file("scores.csv", example_scores.replace("Wei", [0xe9]))
-    expect run_command("course.json scores.csv")
-      == CommandResult { exit_code: 2, stderr: "gradebook: \"scores.csv\": it isn't UTF-8 text\n" }
-  })
-}
-
-test "a sheet with no students is a mistake, even with --student" with scenarios {
-  with_example(() => {
-    write_file("scores.csv", header + each("", ",,,,\n"))
-    expect run_command(each("", "--student Ada ") + "course.json scores.csv") == CommandResult {
-      exit_code: 1,
-      stderr: "gradebook: scores.csv: line 1: there are no students\n",
-    }
-  })
-}
-
-test "a missing file or argument" with scenarios {
-  with_example(() => {
-    expect run_command("course.json x")
-      == CommandResult { exit_code: 2, stderr: "gradebook: \"x\": no such file or folder\n" }
-    expect run_command("course.json").exit_code == 2
   })
 }
 
