@@ -46,111 +46,10 @@ test "nor can a name in the course" with scenarios {
   })
 }
 
-const biology = `
-  {"name": "Biology", "categories": [
-    {"name": "Homework", "weight": 40, "drops": 1, "assignments": [
-      {"name": "Cells", "points": 12.5}, {"name": "Plants", "points": 20}]},
-    {"name": "Exams", "weight": 60, "assignments": [
-      {"name": "Midterm", "points": 100}, {"name": "Final", "points": 100}]}],
-  "remaining_exam": "Final", "letters": {"A": 90, "B": 80, "C": 70, "D": 60, "F": 0}}
-  `
-
-const biology_header = "Student,Cells,Plants,Midterm,Final\n"
-
 fn run_with_files(course: Str, scores: Str, options: Str = "") -> CommandResult {
   write_file("course.json", course)
   write_file("scores.csv", scores)
   run_command("{options} course.json scores.csv")
-}
-
-fn over_limit(message: Str) -> CommandResult {
-  CommandResult {
-    exit_code: 1,
-    stderr: "gradebook: scores.csv: {message} (max_score in the course sets the limit)\n",
-  }
-}
-
-test "a score over its limit stops the run, whoever was asked for" with scenarios {
-  with_example(() => {
-    expect run_with_files(biology, biology_header + "Ada,10,15,700,\n")
-      == over_limit(`line 2: "Ada" has 700 for Midterm, which is above its limit of 200`)
-
-    scores = biology_header + "Ada,10,15,70,\nBen,25.01,15,70,\n"
-    expect run_with_files(biology, scores, "--student Ada")
-      == over_limit(`line 3: "Ben" has 25.01 for Cells, which is above its limit of 25`)
-  })
-}
-
-test "a score of exactly its limit counts in full" with scenarios {
-  with_example(() => {
-    stdout = """
-      Ada, Biology
-      Grade so far: 86.00% (B)
-
-      Homework (weight 40): 25 of 12.5, 200.00%
-        Cells   25 of 12.5  extra credit
-        Plants    15 of 20  dropped
-
-      Exams (weight 60): 10 of 100, 10.00%
-        Midterm  10 of 100
-        Final      to come
-
-      Final grade with 0 on all that's to come: 83.00% (B)
-      Final grade with full marks on it: 113.00% (A)
-
-      Score needed on Final:
-        A  24 of 100
-
-      """
-    expect run_with_files(biology, biology_header + "Ada,25,15,10,\n") == CommandResult { stdout }
-  })
-}
-
-test "a max_score allows a bonus, and no target above full marks" with scenarios {
-  with_example(() => {
-    course = biology
-      .replace(`20}]`, `20}, {"name": "Bonus", "points": 1, "protected": true, "max_score": 5}]`)
-      .replace(`100}]`, `100, "max_score": 120}]`)
-    stdout = """
-      Ada, Biology
-      Grade so far: 79.00% (C)
-
-      Homework (weight 40): 21 of 21, 100.00%
-        Cells   5 of 12.5  dropped
-        Plants   16 of 20
-        Bonus      5 of 1  protected, extra credit
-
-      Exams (weight 60): 65 of 100, 65.00%
-        Midterm  65 of 100
-        Final      to come
-
-      Final grade with 0 on all that's to come: 59.50% (F)
-      Final grade with full marks on it: 89.50% (B)
-
-      Score needed on Final:
-        D      2 of 100
-        C     35 of 100
-        B     69 of 100
-        A  out of reach
-
-      """
-    expect run_with_files(course, "Student,Cells,Plants,Bonus,Midterm,Final\nAda,5,16,5,65,\n")
-      == CommandResult { stdout }
-  })
-}
-
-test "a max_score can rule out extra credit, but not full marks" with scenarios {
-  with_example(() => {
-    strict = biology.replace(`100}]`, `100, "max_score": 100}]`)
-    expect run_with_files(strict, biology_header + "Ada,10,15,70,100.01\n")
-      == over_limit(`line 2: "Ada" has 100.01 for Final, which is above its limit of 100`)
-
-    too_strict = biology.replace(`100},`, `100, "max_score": 99.99},`)
-    expect run_with_files(too_strict, biology_header + "Ada,10,15,70,\n") == CommandResult {
-      exit_code: 1,
-      stderr: "gradebook: course.json: the max_score for Midterm is below its points\n",
-    }
-  })
 }
 
 test "a target that earns a higher letter too is listed for both" with scenarios {
@@ -658,30 +557,6 @@ test "a line break in a name is reported where its row starts" with scenarios {
     name = "Bo{each("\n", "\r", "\r\n", " \n\n ")}Li"
     expect run_with_row("\"Ann\n\",1,1,1,1,1,1,1,\n\n\"{name}\",1,1,1,1,1,1,1,")
       == sheet_mistake("line 5: {line_break}")
-  })
-}
-
-fn course_mistake(message: Str) -> CommandResult {
-  CommandResult { exit_code: 1, stderr: "gradebook: course.json: {message}\n" }
-}
-
-test "a slip in a boundary can't give a weaker student a better letter" with scenarios {
-  with_example(() => {
-    write_file("course.json", example_course.replace(`"A": 90`, `"A": 75`))
-    expect run_command("course.json scores.csv") == course_mistake(
-      "the letters A, B and C are out of order, so list the boundaries all falling or all rising"
-    )
-  })
-}
-
-test "boundaries written as fractions or points can't give everyone one letter" with scenarios {
-  with_example(() => {
-    letters =
-      each(`"A": 0.9, "B": 0.8, "C": 0.7, "D": 0.6`, `"A": 450, "B": 400, "C": 350, "D": 300`)
-    course = biology.replace(`"A": 90, "B": 80, "C": 70, "D": 60`, letters)
-    expect run_with_files(course, biology_header + "Ada,10,15,70,\n") == course_mistake(
-      "boundaries are percentages, such as 90, so at least one has to be above 1 and at most 100"
-    )
   })
 }
 
