@@ -1,10 +1,12 @@
 const example: [u8] = embed "../example/course.json"
 
-// Returns what's wrong with the example once this change is made to it.
-fn problem_after(from: Str, to: Str) -> Text {
-  _ = Course.read(example.replace(from, to)) catch e { return "{e}" }
+fn problem_in(source: [u8]) -> Text {
+  _ = Course.read(source) catch e { return "{e}" }
   "nothing"
 }
+
+// Returns what's wrong with the example once this change is made to it.
+fn problem_after(from: Str, to: Str) -> Text { problem_in(example.replace(from, to)) }
 
 test "the example is read, with its defaults" {
   course = Course.read(example)
@@ -104,18 +106,12 @@ test "every grade has to have just one letter" {
     == "one letter has to begin at 0, so that every grade has a letter"
 }
 
-fn with_letters(letters: Str) -> Course {
-  Course.read(
-    `
-      {"name": "Art", "letters": {LETTERS}, "categories": [
-        {"name": "All", "weight": 1, "assignments": [{"name": "Sketch", "points": 1}]}]}
-      `.replace("LETTERS", letters)
-  )
-}
-
 fn problem_with_letters(letters: Str) -> Text {
-  _ = with_letters(letters) catch e { return "{e}" }
-  "nothing"
+  source = `
+    {"name": "Art", "letters": {LETTERS}, "categories": [
+      {"name": "All", "weight": 1, "assignments": [{"name": "Sketch", "points": 1}]}]}
+    `
+  problem_in(source.replace("LETTERS", letters))
 }
 
 test "the boundaries have to fall or rise, even if the letters are in alphabetical order" {
