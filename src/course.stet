@@ -5,7 +5,7 @@ import ./letters {
   Boundary, Letter, are_in_order, begins_at_zero, have_own_boundaries, letter_for,
   tell_students_apart,
 }
-import ./names { NameKey, is_same_name, key_of }
+import ./names { are_distinct, check_distinct, is_same_name, key_of }
 import ./work { Number, Possible, Weight, WholePercent }
 
 pub type Name = Text where not it.is_blank(), "can't be blank"
@@ -52,7 +52,7 @@ pub type Course {
   claim begins_at_zero(@letters) and have_own_boundaries(@letters)
 
   // And a letter has just one boundary, so a score below its target can't earn its namesake.
-  claim are_distinct_names(@letters.map(letter => letter.name))
+  claim are_distinct(@letters.map(letter => letter.name))
 
   // The teacher's list says which letter is better, and the boundaries agree with it.
   claim are_in_order(@letters)
@@ -61,7 +61,7 @@ pub type Course {
   claim tell_students_apart(@letters)
 
   // A name can only mean one assignment, so a column or the remaining exam can't stand for two.
-  claim have_own_names(@categories)
+  claim are_distinct(assignment_names(@categories))
   claim if @remaining_exam is some(exam) { has_assignment(@categories, exam) }
 
   // No limit refuses full marks, so none refuses a score that a statement gave as a target.
@@ -82,16 +82,8 @@ pub proof fn weaker_is_never_better(course: Course, weak: Percent, strong: Perce
   }
 }
 
-spec fn are_distinct_names(names: [Text]) -> Bool {
-  every i in 0..names.size, j in 0..i { not is_same_name(names[i], names[j]) }
-}
-
-spec fn have_own_names(categories: [CategoryRules]) -> Bool {
-  every c, one in categories, d, other in categories {
-    every i, first in one.assignments, j, second in other.assignments {
-      if is_same_name(first.name, second.name) { c == d and i == j }
-    }
-  }
+spec fn assignment_names(categories: [CategoryRules]) -> [Text] {
+  categories.flat_map(category => category.assignments.map(each => each.name))
 }
 
 pub spec fn has_assignment(categories: [CategoryRules], name: Str) -> Bool {
@@ -106,7 +98,6 @@ spec fn allow_full_marks(categories: [CategoryRules]) -> Bool {
 
 pub type CourseError =
   | malformed(json.Error)
-  | repeated_name(Text)
   | unknown_exam(Text)
   | low_max_score(assignment: Text)
   | no_weight
@@ -119,7 +110,6 @@ CourseError is Shown {
   fn text(self) -> LogLine {
     match self {
       :malformed(reason) => "{reason}"
-      :repeated_name(name) => "the name {name} is used twice"
       :unknown_exam(name) => "the remaining exam, {name}, isn't one of the assignments"
       :low_max_score(name) => "the max_score for {name} is below its points"
       :no_weight => "no assignment is in a category with a weight above 0"
@@ -143,10 +133,14 @@ pub fn Course.read(source: [u8]) -> Course {
 
   file = json.decode_strict<CourseFile>(source) catch e { fail CourseError.malformed(e) }
   letters = file.letters.map((name, boundary) => Letter { name, boundary })
-  check_names(file.categories.map(category => category.name))
-  check_assignments(file.categories, file.remaining_exam)
+
+  // Only the first mistake is reported, so a teacher would notice a change to this order.
+  check_distinct(file.categories.map(category => category.name))
+  check_assignment_names(file.categories)
+  check_something_has_weight(file.categories)
+  if file.remaining_exam is some(exam) { check_remaining_exam(file.categories, exam) }
   check_max_scores(file.categories)
-  check_names(letters.map(letter => letter.name))
+  check_distinct(letters.map(letter => letter.name))
   check_letters(letters)
   check_order(letters)
   check_scale(letters)
@@ -179,58 +173,25 @@ pub fn Course.is_remaining_exam(self, assignment: Assignment) -> Bool {
   @remaining_exam is some(exam) and key_of(exam) == key_of(assignment.name)
 }
 
-fn check_names(names: [Text]) {
-  claim succeeds == are_distinct_names(names)
+fn check_assignment_names(categories: [CategoryRules]) {
+  claim succeeds == are_distinct(assignment_names(categories))
 
-  var seen = Set<NameKey>()
-  for i, name in names {
-    invariant every key: NameKey {
-      seen.has(key) == any earlier in names[..i] { key_of(earlier) == key }
-    }
-
-    if not seen.add(key_of(name)) { fail CourseError.repeated_name(name) }
-  }
+  check_distinct(categories.flat_map(category => category.assignments.map(each => each.name)))
 }
 
-fn check_assignments(categories: [CategoryRules], remaining_exam: Name?) {
-  claim if succeeds { have_own_names(categories) }
-  claim if succeeds and remaining_exam is some(exam) { has_assignment(categories, exam) }
-
-  var places = Map<NameKey, (Int, Int)>()
-  for c, category in categories {
-    for i, assignment in category.assignments {
-      invariant are_listed_up_to(places, categories, c, i)
-
-      key = key_of(assignment.name)
-      if places.has(key) { fail CourseError.repeated_name(assignment.name) }
-      places[key] = (c, i)
-    }
-  }
-
+fn check_something_has_weight(categories: [CategoryRules]) {
   if not categories.any(category => category.weight > 0 and category.assignments.size > 0) {
     fail CourseError.no_weight
   }
-
-  if remaining_exam is some(exam) and not places.has(key_of(exam)) {
-    fail CourseError.unknown_exam(exam)
-  }
 }
 
-// `places` says where each assignment before this position is, and has only the course's names.
-spec fn are_listed_up_to(
-  places: Map<NameKey, (Int, Int)>,
-  categories: [CategoryRules],
-  category: Int,
-  assignment: Int,
-) -> Bool {
-  (every c, rules in categories, i, each in rules.assignments {
-    if c < category or (c == category and i < assignment) {
-      places.get(key_of(each.name)) == (c, i)
-    }
-  })
-    and every key, _ in places {
-      any rules in categories, each in rules.assignments { key_of(each.name) == key }
-    }
+fn check_remaining_exam(categories: [CategoryRules], exam: Str) {
+  claim succeeds == has_assignment(categories, exam)
+
+  key = key_of(exam)
+  if not categories.any(category => category.assignments.any(each => key_of(each.name) == key)) {
+    fail CourseError.unknown_exam(exam)
+  }
 }
 
 fn check_max_scores(categories: [CategoryRules]) {

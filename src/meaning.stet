@@ -144,7 +144,3 @@ pub spec fn are_headings_of(headings: [Text], course: Course) -> Bool {
 pub spec fn is_on_one_line(name: Str) -> Bool {
   every byte in name.bytes { byte != '\n' and byte != '\r' }
 }
-
-pub spec fn have_own_names(students: [Student]) -> Bool {
-  every i in 0..students.size, j in 0..i { not is_same_name(students[i].name, students[j].name) }
-}

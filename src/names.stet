@@ -16,3 +16,27 @@ pub proof fn only_words_count(one: Str, other: Str) {
   claim is_same_name(one, other)
     == (unicode.words(unicode.name_key(one)) == unicode.words(unicode.name_key(other)))
 }
+
+// **No two share a name.**
+pub spec fn are_distinct(names: [Text]) -> Bool {
+  every i in 0..names.size, j in 0..i { not is_same_name(names[i], names[j]) }
+}
+
+pub data RepeatedName { name: Text }
+
+RepeatedName is Shown {
+  fn text(self) -> LogLine { "the name {@name} is used twice" }
+}
+
+pub fn check_distinct(names: [Text]) {
+  claim succeeds == are_distinct(names)
+
+  var seen = Set<NameKey>()
+  for i, name in names {
+    invariant every key: NameKey {
+      seen.has(key) == any earlier in names[..i] { key_of(earlier) == key }
+    }
+
+    if not seen.add(key_of(name)) { fail RepeatedName { name } }
+  }
+}

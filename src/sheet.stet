@@ -4,7 +4,7 @@ import csv
 import unicode
 import ./course { Assignment, Course }
 import ./meaning
-import ./names { NameKey, is_same_name, key_of }
+import ./names { NameKey, are_distinct, is_same_name, key_of }
 import ./work { Category, Item, Mark, Number, Points, Student, WholePercent, share_of, short }
 
 part proofs/sheet
@@ -61,7 +61,10 @@ pub fn read(text: Str, course: Course, in_progress: Bool = false) -> List<Studen
     }
   }
 
-  claim if succeeds { result.size > 0 and meaning.have_own_names(result) }
+  claim if succeeds {
+    result.size > 0 and are_distinct(result.map(student => student.name))
+  }
+
   claim if succeeds {
     every student in result { meaning.is_on_one_line(student.name) }
   }
