@@ -1,10 +1,6 @@
 // The teacher's rules for a course, which come from a JSON file.
 import json { Json }
-import ./grade { Percent }
-import ./letters {
-  Boundary, Letter, are_in_order, begins_at_zero, have_own_boundaries, letter_for,
-  tell_students_apart,
-}
+import ./letters { Boundary, Letter, Scale }
 import ./names { are_distinct, check_distinct, is_same_name, key_of }
 import ./work { Number, Possible, Weight, WholePercent }
 
@@ -46,41 +42,14 @@ pub type Course {
   pub readonly name: Text,
   pub readonly categories: List<CategoryRules>,
   pub readonly remaining_exam: Text?,
-  pub readonly letters: List<Letter>,
+  pub readonly scale: Scale,
 }
-  // Every grade has just one letter.
-  claim begins_at_zero(@letters) and have_own_boundaries(@letters)
-
-  // And a letter has just one boundary, so a score below its target can't earn its namesake.
-  claim are_distinct(@letters.map(letter => letter.name))
-
-  // The teacher's list says which letter is better, and the boundaries agree with it.
-  claim are_in_order(@letters)
-
-  // The letters are on the same scale as the grades, or the whole class would get the same one.
-  claim tell_students_apart(@letters)
-
   // A name can only mean one assignment, so a column or the remaining exam can't stand for two.
   claim are_distinct(assignment_names(@categories))
   claim if @remaining_exam is some(exam) { has_assignment(@categories, exam) }
 
   // No limit refuses full marks, so none refuses a score that a statement gave as a target.
   claim allow_full_marks(@categories)
-
-// **A weaker student never gets a better letter,** which is one that the teacher listed further
-// from the letter that begins at 0.
-pub proof fn weaker_is_never_better(course: Course, weak: Percent, strong: Percent) {
-  require weak <= strong
-
-  spec letters = course.letters
-  claim every lowest in 0..letters.size, i in 0..letters.size, j in 0..letters.size {
-    if letters[lowest].boundary == 0
-        and letter_for(letters, weak) == letters[i]
-        and letter_for(letters, strong) == letters[j] {
-      lowest <= i <= j or j <= i <= lowest
-    }
-  }
-}
 
 spec fn assignment_names(categories: [CategoryRules]) -> [Text] {
   categories.flat_map(category => category.assignments.map(each => each.name))
@@ -101,10 +70,6 @@ pub type CourseError =
   | unknown_exam(Text)
   | low_max_score(assignment: Text)
   | no_weight
-  | shared_boundary(Text, Text)
-  | no_lowest_letter
-  | out_of_order(Text, Text, Text)
-  | not_percentages
 
 CourseError is Shown {
   fn text(self) -> LogLine {
@@ -113,11 +78,6 @@ CourseError is Shown {
       :unknown_exam(name) => "the remaining exam, {name}, isn't one of the assignments"
       :low_max_score(name) => "the max_score for {name} is below its points"
       :no_weight => "no assignment is in a category with a weight above 0"
-      :shared_boundary(a, b) => "the letters {a} and {b} have the same boundary"
-      :no_lowest_letter => "one letter has to begin at 0, so that every grade has a letter"
-      :out_of_order(a, b, c) => "the letters {a}, {b} and {c} are out of order, so list the boundaries all falling or all rising"
-      :not_percentages =>
-        "boundaries are percentages, such as 90, so at least one has to be above 1 and at most 100"
     }
   }
 }
@@ -132,7 +92,6 @@ pub fn Course.read(source: [u8]) -> Course {
   }
 
   file = json.decode_strict<CourseFile>(source) catch e { fail CourseError.malformed(e) }
-  letters = file.letters.map((name, boundary) => Letter { name, boundary })
 
   // Only the first mistake is reported, so a teacher would notice a change to this order.
   check_distinct(file.categories.map(category => category.name))
@@ -140,15 +99,12 @@ pub fn Course.read(source: [u8]) -> Course {
   check_something_has_weight(file.categories)
   if file.remaining_exam is some(exam) { check_remaining_exam(file.categories, exam) }
   check_max_scores(file.categories)
-  check_distinct(letters.map(letter => letter.name))
-  check_letters(letters)
-  check_order(letters)
-  check_scale(letters)
+  scale = Scale.checked(file.letters.map((name, boundary) => Letter { name, boundary }))
   Course {
     name: file.name,
     categories: file.categories,
     remaining_exam: file.remaining_exam,
-    letters,
+    scale,
   }
 }
 
@@ -156,7 +112,7 @@ spec fn Course.is_from(self, file: CourseFile) -> Bool {
   @name == file.name
     and @categories == file.categories
     and @remaining_exam == file.remaining_exam
-    and @letters
+    and @scale.letters
       == file.letters.entry_list().map(entry => Letter { name: entry.key, boundary: entry.value })
 }
 
@@ -203,48 +159,5 @@ fn check_max_scores(categories: [CategoryRules]) {
         fail CourseError.low_max_score(assignment.name)
       }
     }
-  }
-}
-
-fn check_letters(letters: [Letter]) {
-  claim succeeds == (begins_at_zero(letters) and have_own_boundaries(letters))
-
-  var names = Map<Int, Text>()
-  for i, letter in letters {
-    invariant every units: Int {
-      names.has(units) == any earlier in letters[..i] { earlier.boundary.units == units }
-    }
-
-    if names.get(letter.boundary.units) is some(other) {
-      fail CourseError.shared_boundary(other, letter.name)
-    }
-
-    names[letter.boundary.units] = letter.name
-  }
-
-  if not names.has(0) { fail CourseError.no_lowest_letter }
-}
-
-fn check_order(letters: [Letter]) {
-  proved require have_own_boundaries(letters)
-  claim succeeds == are_in_order(letters)
-
-  for i, last in letters {
-    // If no three in a row have turned so far, then all of those letters go the same way.
-    invariant are_in_order(letters[..i])
-
-    [.., first, middle] = letters[..i] else continue
-    if (first.boundary < middle.boundary) != (middle.boundary < last.boundary) {
-      fail CourseError.out_of_order(first.name, middle.name, last.name)
-    }
-  }
-}
-
-// Catches boundaries that were written as fractions, as weights may be, or as points.
-fn check_scale(letters: [Letter]) {
-  claim succeeds == tell_students_apart(letters)
-
-  if letters.size >= 2 and not letters.any(letter => 1 < letter.boundary <= 100) {
-    fail CourseError.not_percentages
   }
 }

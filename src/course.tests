@@ -14,7 +14,7 @@ test "the example is read, with its defaults" {
   expect course.assignments().filter(each => each.protected).map(each => each.name)
     == ["Lab report"]
   expect course.assignments().filter(each => course.is_remaining_exam(each)).size == 1
-  expect course.letters[1] == Letter { name: "B", boundary: 80 }
+  expect course.scale.letters[1] == Letter { name: "B", boundary: 80 }
 }
 
 test "a course needn't have a remaining exam" {
@@ -148,6 +148,14 @@ test "the other mistakes in the letters come before their scale" {
     == "one letter has to begin at 0, so that every grade has a letter"
   expect problem_with_letters(`"A": 0.75, "B": 0.8, "F": 0`)
     .starts_with("the letters A, B and F are out of order")
+}
+
+test "a category's name comes before an assignment's, and a max_score before the letters" {
+  expect problem_in(example.replace("Quizzes", "Exams").replace("Energy", "Motion"))
+    == "the name Exams is used twice"
+  low_max_score = example.replace(`"Warm-up",`, `"Warm-up", "max_score": 9,`)
+  expect problem_in(low_max_score.replace(`"B": 80`, `"a": 80`))
+    == "the max_score for Warm-up is below its points"
 }
 
 test "something has to count" {

@@ -60,7 +60,7 @@ fn chosen(take students: List<Student>, wanted: Text?) -> List<Student> {
 fn statement_text(student: Student, course: Course) -> Text {
   claim if succeeds { result.size > 0 }
 
-  statement = Statement.of(student, course.letters) catch WrongDrops(_) {
+  statement = Statement.of(student, course.scale.letters) catch WrongDrops(_) {
     fail Failure {
       fault: :wrong_drops,
       message: "the drops for {student.name} failed their check, which is a bug",
@@ -76,7 +76,7 @@ fn run(options: Options) {
   claim before Statement.of(student, letters) {
     any sheet.read(_, course, _) returned students {
       asked_for(students, options.student).get(Statement.of.calls.size) == student
-        and letters == course.letters
+        and letters == course.scale.letters
     }
   }
 
