@@ -167,8 +167,7 @@ fn next_filled_row(edit reader: csv.Reader) -> Bool {
 // Where an assignment's scores are. Only one that may be blank can be without a position.
 data Column { position: Size?, may_be_blank: Bool }
 
-// Returns each assignment's column, by the name that the course gives it. A column that the course
-// doesn't know is refused, since its scores would otherwise be left out of every grade.
+// Returns each assignment's column, by the name that the course gives it.
 fn find_columns(rows: [List<Text>], course: Course, in_progress: Bool) -> Map<Text, Column> {
   proved require rows.size > 0, rows[0].size > 0
   claim if succeeds { are_columns_of(result, rows[0], course) }
@@ -177,9 +176,34 @@ fn find_columns(rows: [List<Text>], course: Course, in_progress: Bool) -> Map<Te
     rows[0].size > 1 and meaning.are_headings_of(rows[0], course)
   }
 
-  headings = rows[0]
+  positions = read_headings(rows[0], course)
   assignments = course.assignments()
-  known = Set.of(assignments.map(assignment => key_of(assignment.name)))
+  var columns = Map<Text, Column>()
+  for i, assignment in assignments {
+    invariant every earlier in assignments[..i] { columns.has(earlier.name) }
+    invariant every name, column in columns { is_column_of(column, name, rows[0]) }
+    invariant allow_right_blanks(columns, rows, course, in_progress)
+
+    position = positions.get(key_of(assignment.name))
+    may_be_blank = allows_blanks(assignment, position, rows, course, in_progress)
+    if position is none and not may_be_blank { fail Problem.missing_column(assignment.name) }
+    columns[assignment.name] = Column { position, may_be_blank }
+  }
+
+  columns
+}
+
+// Returns where each heading is, apart from the names'. A column that the course doesn't know is
+// refused, since its scores would otherwise be left out of every grade.
+fn read_headings(headings: [Text], course: Course) -> Map<NameKey, Size> {
+  proved require headings.size > 0
+  claim if succeeds {
+    headings.size > 1 and meaning.are_headings_of(headings, course)
+  }
+
+  claim if succeeds { are_positions_of(result, headings) }
+
+  known = Set.of(course.assignments().map(assignment => key_of(assignment.name)))
   if known.has(key_of(headings[0])) { fail Problem.scores_for_names(headings[0]) }
 
   // In a bare list of names, the first student would be taken for a heading.
@@ -187,10 +211,8 @@ fn find_columns(rows: [List<Text>], course: Course, in_progress: Bool) -> Map<Te
 
   var positions = Map<NameKey, Size>()
   for position in 1..headings.size {
-    // The headings so far are right, and `positions` has just the assignments among them.
     invariant meaning.are_headings_of(headings[..position], course)
-    invariant every at in 1..position { positions.get(key_of(headings[at])) == at }
-    invariant every key, at in positions { 1 <= at < position and key_of(headings[at]) == key }
+    invariant are_positions_of(positions, headings[..position])
 
     key = key_of(headings[position])
     if key.is_empty() { fail Problem.blank_heading(position + 1) }
@@ -199,32 +221,31 @@ fn find_columns(rows: [List<Text>], course: Course, in_progress: Bool) -> Map<Te
     positions[key] = position
   }
 
-  var columns = Map<Text, Column>()
-  for i, assignment in assignments {
-    invariant every earlier in assignments[..i] { columns.has(earlier.name) }
-    invariant every name, column in columns {
-      is_column_of(column, name, headings)
-        and column.may_be_blank == meaning.may_be_blank(name, rows, course, in_progress)
-    }
-
-    position = positions.get(key_of(assignment.name))
-    may_be_blank = course.is_remaining_exam(assignment)
-      or (in_progress and not (position is some(at) and has_number(rows, at)))
-    if position is none and not may_be_blank { fail Problem.missing_column(assignment.name) }
-    columns[assignment.name] = Column { position, may_be_blank }
-  }
-
-  columns
+  positions
 }
 
-// A row of another width is a mistake of its own, and its cells may be under the wrong headings.
-fn has_number(rows: [List<Text>], position: Size) -> Bool {
-  proved require rows.size > 0, position < rows[0].size
-  claim result == meaning.has_number_in(rows, position)
+// The remaining exam may always be blank. With --in-progress, so may work that nobody has done yet.
+fn allows_blanks(
+  assignment: Assignment,
+  position: Size?,
+  rows: [List<Text>],
+  course: Course,
+  in_progress: Bool,
+) -> Bool {
+  proved require rows.size > 0, is_position_of(position, assignment.name, rows[0])
+  claim result == meaning.may_be_blank(assignment.name, rows, course, in_progress)
 
-  rows[1..].any(row => {
-    row.size == rows[0].size and Number.read(unicode.trim(row[position])) is not none
-  })
+  course.is_remaining_exam(assignment) or (in_progress and is_unscored(rows, position))
+}
+
+// Nobody has a number at this position, or there's no such column. A row of another width doesn't
+// count, since it's a mistake of its own, and its cells may be under the wrong headings.
+fn is_unscored(rows: [List<Text>], position: Size?) -> Bool {
+  proved require rows.size > 0, if position is some(at) { at < rows[0].size }
+  claim result == if position is some(at) { not meaning.has_number_in(rows, at) } else { true }
+
+  column = position else return true
+  rows[1..].all(row => row.size != rows[0].size or Number.read(unicode.trim(row[column])) is none)
 }
 
 fn read_student(

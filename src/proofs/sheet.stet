@@ -8,12 +8,20 @@ spec fn are_columns_of(columns: Map<Text, Column>, headings: [Text], course: Cou
 }
 
 spec fn is_column_of(column: Column, name: Str, headings: [Text]) -> Bool {
-  (every at in 1..headings.size { is_same_name(headings[at], name) == (column.position == at) })
-    and if column.position is some(at) {
-      1 <= at < headings.size and is_same_name(headings[at], name)
-    } else {
-      column.may_be_blank
-    }
+  is_position_of(column.position, name, headings)
+    and if column.position is none { column.may_be_blank }
+}
+
+// After the names' heading, this one alone has the name. With no position, none has it.
+spec fn is_position_of(position: Size?, name: Str, headings: [Text]) -> Bool {
+  (every at in 1..headings.size { is_same_name(headings[at], name) == (position == at) })
+    and if position is some(at) { 1 <= at < headings.size and is_same_name(headings[at], name) }
+}
+
+// `positions` says where each heading after the names' is, and has nothing else.
+spec fn are_positions_of(positions: Map<NameKey, Size>, headings: [Text]) -> Bool {
+  (every at in 1..headings.size { positions.get(key_of(headings[at])) == at })
+    and every key, at in positions { 1 <= at < headings.size and key_of(headings[at]) == key }
 }
 
 spec fn allow_right_blanks(
