@@ -83,7 +83,7 @@ pub fn read(text: Str, course: Course, in_progress: Bool = false) -> List<Studen
     }
 
     invariant every r in 1..at {
-      rows[r].size == headings.size and keeps_to(columns, rows[r], course)
+      rows[r].size == headings.size and has_required_cells(columns, rows[r], course)
     }
 
     invariant every student in students { names.has(key_of(student.name)) }
@@ -171,7 +171,7 @@ data Column { position: Size?, may_be_blank: Bool }
 fn find_columns(rows: [List<Text>], course: Course, in_progress: Bool) -> Map<Text, Column> {
   proved require rows.size > 0, rows[0].size > 0
   claim if succeeds { are_columns_of(result, rows[0], course) }
-  claim if succeeds { allow_right_blanks(result, rows, course, in_progress) }
+  claim if succeeds { say_which_may_be_blank(result, rows, course, in_progress) }
   claim if succeeds {
     rows[0].size > 1 and meaning.are_headings_of(rows[0], course)
   }
@@ -182,7 +182,7 @@ fn find_columns(rows: [List<Text>], course: Course, in_progress: Bool) -> Map<Te
   for i, assignment in assignments {
     invariant every earlier in assignments[..i] { columns.has(earlier.name) }
     invariant every name, column in columns { is_column_of(column, name, rows[0]) }
-    invariant allow_right_blanks(columns, rows, course, in_progress)
+    invariant say_which_may_be_blank(columns, rows, course, in_progress)
 
     position = positions.get(key_of(assignment.name))
     may_be_blank = allows_blanks(assignment, position, rows, course, in_progress)
@@ -257,9 +257,8 @@ fn read_student(
   require row.size == headings.size
   proved require are_columns_of(columns, headings, course)
   claim if succeeds { meaning.is_student_of(result, row, headings, course) }
-  claim if succeeds {
-    keeps_to(columns, row, course) and meaning.is_on_one_line(result.name)
-  }
+  claim if succeeds { has_required_cells(columns, row, course) }
+  claim if succeeds { meaning.is_on_one_line(result.name) }
 
   name = unicode.trim(row[0])
   if name.is_blank() { fail Problem.no_name }

@@ -24,7 +24,8 @@ spec fn are_positions_of(positions: Map<NameKey, Size>, headings: [Text]) -> Boo
     and every key, at in positions { 1 <= at < headings.size and key_of(headings[at]) == key }
 }
 
-spec fn allow_right_blanks(
+// Each column's `may_be_blank` is what the rule in `meaning` says for its assignment.
+spec fn say_which_may_be_blank(
   columns: Map<Text, Column>,
   rows: [List<Text>],
   course: Course,
@@ -35,7 +36,8 @@ spec fn allow_right_blanks(
   }
 }
 
-spec fn keeps_to(columns: Map<Text, Column>, row: [Text], course: Course) -> Bool {
+// The row has something written for every assignment, apart from those that may be blank.
+spec fn has_required_cells(columns: Map<Text, Column>, row: [Text], course: Course) -> Bool {
   every rules in course.categories, assignment in rules.assignments {
     columns.get(assignment.name) is some(column) and is_cell_allowed(column, row)
   }
@@ -53,9 +55,9 @@ proof fn blanks_are_allowed(
   in_progress: Bool,
 ) {
   require rows.size > 0, are_columns_of(columns, rows[0], course)
-  require allow_right_blanks(columns, rows, course, in_progress)
+  require say_which_may_be_blank(columns, rows, course, in_progress)
   require every r in 1..rows.size {
-    rows[r].size == rows[0].size and keeps_to(columns, rows[r], course)
+    rows[r].size == rows[0].size and has_required_cells(columns, rows[r], course)
   }
 
   claim meaning.are_blanks_allowed(rows, course, in_progress)
