@@ -36,19 +36,19 @@ pub proof fn excused_is_as_if_never_set(grade: Grade, other: Grade) {
   never_higher(other, grade)
 }
 
-// The same harm, seen from the student's side. Someone who has at least `floor` percent on each
-// thing that was scored has a grade of at least `floor`, however much else is excused or pending.
-pub proof fn only_scores_count(grade: Grade, floor: Percent) {
-  require every category in grade.work() { are_all_at_least(category.items, floor) }
-  claim if grade.percent is some(percent) { percent >= floor }
+// The same harm, seen from the student's side. Someone who has `least` percent or more on each
+// thing that was scored has a grade of `least` or more, however much else is excused or pending.
+pub proof fn only_scores_count(grade: Grade, least: Percent) {
+  require every category in grade.work() { are_all_at_least(category.items, least) }
+  claim if grade.percent is some(percent) { percent >= least }
 
   prove every i in 0..grade.averages.size {
-    grade.averages[i].earned * 10_000 >= floor.units * grade.averages[i].possible
+    grade.averages[i].earned * 10_000 >= least.units * grade.averages[i].possible
   } by {
-    totals_keep_floor(grade.averages[i].category.items, grade.averages[i].dropped, floor)
+    totals_are_at_least(grade.averages[i].category.items, grade.averages[i].dropped, least)
   }
 
-  sum_keeps_floor(grade.averages, floor)
+  sum_is_at_least(grade.averages, least)
 }
 
 // The same work, with any number of its scores or floors made higher.
@@ -101,8 +101,8 @@ pub spec fn have_same_scores(one: [Category], other: [Category]) -> Bool {
 
 pub spec fn scored_only(items: [Item]) -> [Item] { items.filter(item => item.mark is :scored(_)) }
 
-spec fn are_all_at_least(items: [Item], floor: Percent) -> Bool {
+spec fn are_all_at_least(items: [Item], least: Percent) -> Bool {
   every item in items {
-    if item.mark is :scored(points) { points.units * 10_000 >= floor.units * item.possible.units }
+    if item.mark is :scored(points) { points.units * 10_000 >= least.units * item.possible.units }
   }
 }

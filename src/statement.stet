@@ -54,12 +54,12 @@ pub fn Statement.of(student: Student, letters: [Letter]) -> Statement {
       )
   }
 
-  // Each score is beside the letter that it's right for.
+  // Each score is beside the letter that it's the target for.
   claim if succeeds and result.outlook is some(outlook) {
     outlook.goals.map(goal => goal.letter)
         == letters_above(letters, outlook.with_zeros.grade.percent)
       and every goal in outlook.goals {
-        target.is_right(goal.score, student.work, outlook.to_come, goal.letter.boundary)
+        target.is_lowest_target(goal.score, student.work, outlook.to_come, goal.letter.boundary)
       }
   }
 

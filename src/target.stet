@@ -65,7 +65,7 @@ fn with_scores(take category: Category, target: Target) -> Category {
 // Returns the lowest target that reaches the boundary, or none if full marks aren't enough.
 pub fn score_needed(so_far: Grade, to_come: [Item], boundary: Boundary) -> Target? {
   proved require has_all_pending(to_come, so_far.work())
-  claim if succeeds { is_right(result, so_far.work(), to_come, boundary) }
+  claim if succeeds { is_lowest_target(result, so_far.work(), to_come, boundary) }
 
   var enough = last_step(to_come)
   if not is_enough(so_far, target_at(to_come, enough), boundary) { return none }
@@ -111,7 +111,7 @@ fn is_enough(so_far: Grade, target: Target, boundary: Boundary) -> Bool {
 // **A target earns the letter, and one point or one percent less doesn't.** For one assignment,
 // it's a whole number of points or full marks, and no whole number below it is enough. With no
 // target, full marks aren't enough.
-pub spec fn is_right(
+pub spec fn is_lowest_target(
   needed: Target?,
   work: [Category],
   to_come: [Item],
@@ -155,8 +155,8 @@ pub spec fn misses_up_to(work: [Category], target: Target, boundary: Boundary) -
 pub spec fn is_range_of(lowest: Percent?, highest: Percent?, work: [Category]) -> Bool {
   every final: Grade {
     if scores_at_most(work, final.work(), :percent(100)) {
-      is_in_order(lowest, final.percent)
-        and is_in_order(final.percent, highest)
+      is_grade_at_most(lowest, final.percent)
+        and is_grade_at_most(final.percent, highest)
         and (if scores_at_most(work, final.work(), :points(0)) { final.percent == lowest })
         and if scores_at_least(work, final.work(), :percent(100)) { final.percent == highest }
     }
@@ -167,13 +167,13 @@ pub spec fn is_range_of(lowest: Percent?, highest: Percent?, work: [Category]) -
 // it.
 pub spec fn is_grade_for(percent: Percent?, work: [Category], target: Target) -> Bool {
   every final: Grade {
-    (if scores_at_least(work, final.work(), target) { is_in_order(percent, final.percent) })
-      and if scores_at_most(work, final.work(), target) { is_in_order(final.percent, percent) }
+    (if scores_at_least(work, final.work(), target) { is_grade_at_most(percent, final.percent) })
+      and if scores_at_most(work, final.work(), target) { is_grade_at_most(final.percent, percent) }
   }
 }
 
 // The first grade is no higher than the second, or else neither exists.
-pub spec fn is_in_order(first: Percent?, second: Percent?) -> Bool {
+pub spec fn is_grade_at_most(first: Percent?, second: Percent?) -> Bool {
   if first is some(low) and second is some(high) { low <= high } else { first == second }
 }
 

@@ -124,28 +124,28 @@ proof fn grade_follows_counts(before: Grade, after: Grade) {
   grade_rises(before, after)
 }
 
-proof fn totals_keep_floor(items: [Item], dropped: [Bool], floor: Percent) {
-  require are_all_at_least(items, floor), dropped.size == items.size
-  claim total_earned(items, dropped) * 10_000 >= floor.units * total_possible(items, dropped)
+proof fn totals_are_at_least(items: [Item], dropped: [Bool], least: Percent) {
+  require are_all_at_least(items, least), dropped.size == items.size
+  claim total_earned(items, dropped) * 10_000 >= least.units * total_possible(items, dropped)
   decreases items.size
 
   if items.size > 0 {
-    totals_keep_floor(items[..items.size - 1], dropped[..items.size - 1], floor)
+    totals_are_at_least(items[..items.size - 1], dropped[..items.size - 1], least)
   }
 }
 
-proof fn sum_keeps_floor(averages: [Average], floor: Percent) {
-  require every average in averages { average.earned * 10_000 >= floor.units * average.possible }
+proof fn sum_is_at_least(averages: [Average], least: Percent) {
+  require every average in averages { average.earned * 10_000 >= least.units * average.possible }
   claim weighted_sum(averages).top * 10_000
-    >= floor.units * weighted_sum(averages).bottom * weighted_sum(averages).weight
+    >= least.units * weighted_sum(averages).bottom * weighted_sum(averages).weight
   decreases averages.size
 
   if averages.last() is some(last) {
-    sum_keeps_floor(averages[..averages.size - 1], floor)
+    sum_is_at_least(averages[..averages.size - 1], least)
     rest = weighted_sum(averages[..averages.size - 1])
-    mul_monotonic(floor.units * rest.bottom * rest.weight, rest.top * 10_000, last.possible)
+    mul_monotonic(least.units * rest.bottom * rest.weight, rest.top * 10_000, last.possible)
     mul_monotonic(
-      floor.units * last.possible,
+      least.units * last.possible,
       last.earned * 10_000,
       rest.bottom * last.category.weight.units,
     )

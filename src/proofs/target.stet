@@ -31,13 +31,15 @@ proof fn one_grade_decides(work: [Category], target: Target, grade: Grade) {
   claim is_grade_for(grade.percent, work, target)
 
   prove every final: Grade {
-    if scores_at_least(work, final.work(), target) { is_in_order(grade.percent, final.percent) }
+    if scores_at_least(work, final.work(), target) {
+      is_grade_at_most(grade.percent, final.percent)
+    }
   } by {
     fairness.raising_never_lowers(grade, final)
   }
 
   prove every final: Grade {
-    if scores_at_most(work, final.work(), target) { is_in_order(final.percent, grade.percent) }
+    if scores_at_most(work, final.work(), target) { is_grade_at_most(final.percent, grade.percent) }
   } by {
     fairness.raising_never_lowers(final, grade)
   }
