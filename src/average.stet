@@ -28,12 +28,19 @@ pub type Average {
 
 // **Protected work stays,** the allowance is kept to, and the last score is never dropped.
 pub spec fn is_allowed(category: Category, dropped: [Bool]) -> Bool {
-  dropped.size == category.items.size
+  takes_only_unprotected_scores(category.items, dropped)
     and drop_count(dropped) <= category.allowance
-    and (every i, item in category.items {
-      if dropped[i] { item.mark is :scored(_) and not item.is_protected }
-    })
     and (total_possible(category.items, dropped) > 0 or not has_scores(category.items))
+}
+
+pub spec fn takes_only_unprotected_scores(items: [Item], dropped: [Bool]) -> Bool {
+  dropped.size == items.size and every i, item in items {
+    if dropped[i] { is_unprotected_score(item) }
+  }
+}
+
+spec fn is_unprotected_score(item: Item) -> Bool {
+  item.mark is :scored(_) and not item.is_protected
 }
 
 pub spec fn is_unbeaten(category: Category, earned: Int, possible: Int) -> Bool {

@@ -1,7 +1,8 @@
 // What a student can count on, whatever is dropped. A Grade's own claims tie it to the work that it
 // was made from, so these hold for every Grade in the program.
 import ./average {
-  Average, counted_units, drop_count, has_scores, is_allowed, total_earned, total_possible,
+  Average, counted_units, drop_count, has_scores, is_allowed, takes_only_unprotected_scores,
+  total_earned, total_possible,
 }
 import ./grade { Grade, Percent, WeightedSum, is_percent_of, weighted_sum }
 import ./work { Category, Item }

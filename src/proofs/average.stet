@@ -10,7 +10,7 @@ spec fn is_split_at(
   cutoff: Int,
 ) -> Bool {
   dropped.size == items.size and every i, item in items {
-    if item.mark is :scored(_) and not item.is_protected {
+    if is_unprotected_score(item) {
       if dropped[i] {
         exact_surplus(item, earned, possible) <= cutoff
       } else {
@@ -50,11 +50,8 @@ proof fn split_has_most_merit(
   possible: Int,
   cutoff: Int,
 ) {
-  require is_split_at(items, dropped, earned, possible, cutoff), other.size == items.size
-  require every i, item in items {
-    if other[i] { item.mark is :scored(_) and not item.is_protected }
-  }
-
+  require is_split_at(items, dropped, earned, possible, cutoff)
+  require takes_only_unprotected_scores(items, other)
   claim merit(items, other, earned, possible, cutoff)
     <= merit(items, dropped, earned, possible, cutoff)
   decreases items.size

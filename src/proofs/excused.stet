@@ -23,22 +23,16 @@ spec fn widened(items: [Item], dropped: [Bool]) -> [Bool] {
   }
 }
 
-spec fn takes_only_open_scores(items: [Item], dropped: [Bool]) -> Bool {
-  dropped.size == items.size and every i, item in items {
-    if dropped[i] { item.mark is :scored(_) and not item.is_protected }
-  }
-}
-
 spec fn is_same_choice(items: [Item], dropped: [Bool], others: [Item], theirs: [Bool]) -> Bool {
-  takes_only_open_scores(items, dropped)
-    and takes_only_open_scores(others, theirs)
+  takes_only_unprotected_scores(items, dropped)
+    and takes_only_unprotected_scores(others, theirs)
     and drop_count(dropped) == drop_count(theirs)
     and total_earned(items, dropped) == total_earned(others, theirs)
     and total_possible(items, dropped) == total_possible(others, theirs)
 }
 
 proof fn narrowing_keeps_choice(items: [Item], dropped: [Bool]) {
-  require takes_only_open_scores(items, dropped)
+  require takes_only_unprotected_scores(items, dropped)
   claim is_same_choice(items, dropped, scored_only(items), narrowed(items, dropped))
   decreases items.size
 
@@ -50,7 +44,7 @@ proof fn narrowing_keeps_choice(items: [Item], dropped: [Bool]) {
 }
 
 proof fn widening_keeps_choice(items: [Item], theirs: [Bool]) {
-  require takes_only_open_scores(scored_only(items), theirs)
+  require takes_only_unprotected_scores(scored_only(items), theirs)
   claim is_same_choice(items, widened(items, theirs), scored_only(items), theirs)
   decreases items.size
 
