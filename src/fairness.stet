@@ -52,36 +52,39 @@ pub proof fn only_scores_count(grade: Grade, least: Percent) {
   sum_is_at_least(grade.averages, least)
 }
 
-// The same work, with any number of its scores or floors made higher.
+// The same work, with any number of its scores or floors made higher. This goes by the scores as
+// they're written, so that the rule doesn't depend on what they count as.
 pub spec fn is_raised(before: [Category], after: [Category]) -> Bool {
-  before.size == after.size
-    and every i in 0..before.size { is_category_raised(before[i], after[i]) }
+  before.size == after.size and every c in 0..before.size {
+    have_same_rules(before[c], after[c]) and are_items_raised(before[c].items, after[c].items)
+  }
 }
 
-pub spec fn is_category_raised(before: Category, after: Category) -> Bool {
-  before.weight == after.weight
-    and before.allowance == after.allowance
-    and are_items_raised(before.items, after.items)
+spec fn are_items_raised(before: [Item], after: [Item]) -> Bool {
+  are_rescored(before, after) and every i in 0..before.size {
+    before[i].floor <= after[i].floor
+      and if before[i].mark is :scored(low) and after[i].mark is :scored(high) { low <= high }
+  }
 }
 
-pub spec fn are_items_raised(before: [Item], after: [Item]) -> Bool {
+// The same assignments, with scores on the same ones. Only those scores and the floors may differ.
+spec fn are_rescored(before: [Item], after: [Item]) -> Bool {
   before.size == after.size and every i in 0..before.size {
     before[i].possible == after[i].possible
-      and before[i].floor <= after[i].floor
       and before[i].is_protected == after[i].is_protected
-      and if before[i].mark is :scored(low) and after[i].mark is :scored(high) {
-        low <= high
-      } else {
-        before[i].mark == after[i].mark
-      }
+      and (before[i].mark == after[i].mark
+        or (before[i].mark is :scored(_) and after[i].mark is :scored(_)))
   }
+}
+
+pub spec fn have_same_rules(one: Category, other: Category) -> Bool {
+  one.weight == other.weight and one.allowance == other.allowance
 }
 
 // The same work, with the floor in place of any number of its zeros.
 spec fn has_zeros_written_in(missed: [Category], written: [Category]) -> Bool {
   missed.size == written.size and every c, category in missed {
-    written[c].weight == category.weight
-      and written[c].allowance == category.allowance
+    have_same_rules(category, written[c])
       and written[c].items.size == category.items.size
       and every i, item in category.items {
         written[c].items[i] == item
@@ -94,9 +97,7 @@ spec fn has_zeros_written_in(missed: [Category], written: [Category]) -> Bool {
 // The same work, apart from any items that have no score.
 pub spec fn have_same_scores(one: [Category], other: [Category]) -> Bool {
   one.size == other.size and every i in 0..one.size {
-    one[i].weight == other[i].weight
-      and one[i].allowance == other[i].allowance
-      and scored_only(one[i].items) == scored_only(other[i].items)
+    have_same_rules(one[i], other[i]) and scored_only(one[i].items) == scored_only(other[i].items)
   }
 }
 

@@ -66,8 +66,7 @@ proof fn has_total_just_when_scored(average: Average) {
 }
 
 proof fn average_carries_over(one: Average, other: Average) {
-  require one.category.weight == other.category.weight
-  require one.category.allowance == other.category.allowance
+  require have_same_rules(one.category, other.category)
   require scored_only(one.category.items) == scored_only(other.category.items)
   claim is_no_higher(one, other)
 

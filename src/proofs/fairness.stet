@@ -7,23 +7,15 @@ spec fn is_no_higher(low: Average, high: Average) -> Bool {
     and low.earned * high.possible <= high.earned * low.possible
 }
 
-// The same items, and each score counts as at least what it did.
+// Each score counts as at least what it did. The lemmas use this and not `are_items_raised`, which
+// implies it, since it also holds when a 0 replaces the score that it counts as. So one proof
+// serves both `raising_never_lowers` and `zero_is_as_if_written`.
 spec fn count_no_less(before: [Item], after: [Item]) -> Bool {
-  before.size == after.size and every i in 0..before.size {
-    before[i].possible == after[i].possible
-      and before[i].is_protected == after[i].is_protected
-      and if before[i].mark is :scored(low) and after[i].mark is :scored(high) {
-        counted_units(before[i], low) <= counted_units(after[i], high)
-      } else {
-        before[i].mark == after[i].mark
-      }
+  are_rescored(before, after) and every i in 0..before.size {
+    if before[i].mark is :scored(low) and after[i].mark is :scored(high) {
+      counted_units(before[i], low) <= counted_units(after[i], high)
+    }
   }
-}
-
-spec fn is_worth_no_less(before: Category, after: Category) -> Bool {
-  before.weight == after.weight
-    and before.allowance == after.allowance
-    and count_no_less(before.items, after.items)
 }
 
 proof fn totals_rise(before: [Item], after: [Item], dropped: [Bool]) {
@@ -40,7 +32,8 @@ proof fn totals_rise(before: [Item], after: [Item], dropped: [Bool]) {
 
 // The old drops are still allowed, and give at least the old average. The new ones are no worse.
 proof fn average_rises(before: Average, after: Average) {
-  require is_worth_no_less(before.category, after.category)
+  require have_same_rules(before.category, after.category)
+  require count_no_less(before.category.items, after.category.items)
   claim is_no_higher(before, after)
 
   totals_rise(before.category.items, after.category.items, before.dropped)
@@ -109,7 +102,8 @@ proof fn grade_rises(before: Grade, after: Grade) {
 proof fn grade_follows_counts(before: Grade, after: Grade) {
   require before.averages.size == after.averages.size
   require every i in 0..before.averages.size {
-    is_worth_no_less(before.averages[i].category, after.averages[i].category)
+    have_same_rules(before.averages[i].category, after.averages[i].category)
+      and count_no_less(before.averages[i].category.items, after.averages[i].category.items)
   }
 
   claim (before.percent is none) == (after.percent is none)
