@@ -185,18 +185,19 @@ pub spec fn has_all_pending(to_come: [Item], work: [Category]) -> Bool {
 
 // All that was to come has been scored, and nothing else has changed.
 pub spec fn is_finished(work: [Category], final: [Category]) -> Bool {
-  work.size == final.size and every c, category in work {
-    final[c].weight == category.weight
-      and final[c].allowance == category.allowance
-      and final[c].items.size == category.items.size
-      and every i, item in category.items {
-        done = final[c].items[i]
-        done.possible == item.possible
-          and done.floor == item.floor
-          and done.is_protected == item.is_protected
-          and if item.mark is :pending { done.mark is :scored(_) } else { done.mark == item.mark }
-      }
-  }
+  work.size == final.size and every c, category in work { is_category_finished(category, final[c]) }
+}
+
+spec fn is_category_finished(category: Category, final: Category) -> Bool {
+  fairness.have_same_rules(category, final)
+    and final.items.size == category.items.size
+    and every i, item in category.items {
+      done = final.items[i]
+      done.possible == item.possible
+        and done.floor == item.floor
+        and done.is_protected == item.is_protected
+        and if item.mark is :pending { done.mark is :scored(_) } else { done.mark == item.mark }
+    }
 }
 
 pub spec fn scores_at_least(work: [Category], final: [Category], target: Target) -> Bool {

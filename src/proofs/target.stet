@@ -1,23 +1,13 @@
 // Since raising a score never lowers a grade, one try settles all the scores on each side of it.
 part of target
 
+// This is `scores_exactly` for one category.
 spec fn is_scored_at(category: Category, final: Category, target: Target) -> Bool {
-  final.weight == category.weight
-    and final.allowance == category.allowance
-    and final.items.size == category.items.size
-    and every i, item in category.items {
-      done = final.items[i]
-      done.possible == item.possible
-        and done.floor == item.floor
-        and done.is_protected == item.is_protected
-        and if item.mark is :pending {
-          done.mark is :scored(score)
-            and is_at_least(score, item.possible, target)
-            and is_at_most(score, item.possible, target)
-        } else {
-          done.mark == item.mark
-        }
+  is_category_finished(category, final) and every i, item in category.items {
+    if item.mark is :pending and final.items[i].mark is :scored(score) {
+      is_at_least(score, item.possible, target) and is_at_most(score, item.possible, target)
     }
+  }
 }
 
 proof fn all_are_scored(work: [Category], final: [Category], target: Target) {
