@@ -6,7 +6,7 @@ giving each student the scores that their statement names, and then one point or
 """
 from drawing import POINTS, mid_term_rows, random_course, random_row, rng, with_missed_work, with_softened_zeros
 from expected import category_lines, grade_line, outlook_lines, rounded_down, seen
-from model import BOUNDARIES, LETTERS, assignments, exact, exact_grade, finished, short, to_come, zero_counts_as
+from model import LETTERS, assignments, at_target, exact, exact_grade, finished, short, to_come, zero_counts_as
 from program import run, stated_goals, stated_grade, statements
 
 
@@ -26,40 +26,37 @@ def check_against_every_choice(course, student, row, text):
     assert [" ".join(line.split()) for line in text.splitlines() if line] == expected, (text, expected)
 
 
-def check_promises_are_kept(course, rows):
-    exam = course["remaining_exam"]
+def check_every_word(course, rows, *options):
+    blanks = {each["name"]: "" for each in assignments(course)}
+    for n, (row, text) in enumerate(zip(rows, statements(course, rows, *options))):
+        check_against_every_choice(course, f"s{n}", {**blanks, **row}, text)
+
+
+def check_targets_are_kept(course, rows, texts, more_than):
+    """Gives each student each of their targets, and then one point or one percent less."""
     promises = [
-        (row, letter, score)
-        for row, text in zip(rows, statements(course, rows))
-        for letter, score in stated_goals(text).items()
-        if score is not None
+        (row, letter, target)
+        for row, text in zip(rows, texts)
+        for letter, target in stated_goals(text).items()
+        if target is not None
     ]
-    assert len(promises) > 100
+    assert len(promises) > more_than
+    boundaries = course["letters"]
     for shortfall in [0, 1]:
-        finals = statements(course, [{**row, exam: short(score - shortfall)} for row, _, score in promises])
+        finals = statements(course, [at_target(course, row, target - shortfall) for row, _, target in promises])
         for (_, letter, _), text in zip(promises, finals):
-            assert (BOUNDARIES[stated_grade(text)[1]] >= BOUNDARIES[letter]) == (shortfall == 0), text
+            assert (boundaries[stated_grade(text)[1]] >= boundaries[letter]) == (shortfall == 0), text
 
 
-def check_mid_term_promises_are_kept(course, rows):
+def check_mid_term_promises(course, rows):
+    """Gives each student zeros, full marks and each target on the work to come."""
     texts = statements(course, rows, "--in-progress")
     for percent, label in [(0, "0 on all that's to come"), (100, "full marks on it")]:
         for text, final in zip(texts, statements(course, [finished(course, row, percent) for row in rows])):
             grade, letter = stated_grade(final)
             assert f"Final grade with {label}: {rounded_down(grade)} ({letter})\n" in text, (text, final)
 
-    promises = [
-        (row, letter, percent)
-        for row, text in zip(rows, texts)
-        for letter, percent in stated_goals(text).items()
-        if percent is not None
-    ]
-    assert len(promises) > 1000
-    boundaries = course["letters"]
-    for shortfall in [0, 1]:
-        finals = statements(course, [finished(course, row, percent - shortfall) for row, _, percent in promises])
-        for (_, letter, _), text in zip(promises, finals):
-            assert (boundaries[stated_grade(text)[1]] >= boundaries[letter]) == (shortfall == 0), text
+    check_targets_are_kept(course, rows, texts, more_than=1000)
 
 
 def check_limits(course):
@@ -76,7 +73,7 @@ def check_limits(course):
     assert statements(course, rows) == before, course
 
     at_limits = {name: short(limit) for name, limit in limits.items()}
-    check_against_every_choice(course, "s0", at_limits, statements(course, [at_limits])[0])
+    check_every_word(course, [at_limits])
 
     name = rng.choice(list(limits))
     score = short(limits[name] + exact(0.01))
@@ -114,9 +111,7 @@ def check_softened_zeros(plain):
 
     course = with_softened_zeros(plain, [0, 1, 33, 50, 50, 67, 100])
     rows = [with_missed_work(row) for row in mid_term_rows(course, 4)]
-    blanks = {each["name"]: "" for each in assignments(course)}
-    for n, (row, text) in enumerate(zip(rows, texts(course, rows))):
-        check_against_every_choice(course, f"s{n}", {**blanks, **row}, text)
+    check_every_word(course, rows, "--in-progress")
 
     assert texts(with_softened_zeros(plain, [0]), rows) == texts(plain, rows), plain
 
@@ -134,15 +129,11 @@ for number in range(80):
     is_coarse = number % 4 == 0
     small = random_course(rng.randint(1, 3), 6, 3, all_points=[2, 4] if is_coarse else POINTS)
     rows = [random_row(small, exam_is_to_come=n < 15, in_halves=is_coarse) for n in range(20)]
-    for n, (row, text) in enumerate(zip(rows, statements(small, rows))):
-        check_against_every_choice(small, f"s{n}", row, text)
+    check_every_word(small, rows)
 
 for _ in range(30):
     small = random_course(rng.randint(1, 3), 5, 3)
-    rows = mid_term_rows(small, 8)
-    blanks = {each["name"]: "" for each in assignments(small)}
-    for n, (row, text) in enumerate(zip(rows, statements(small, rows, "--in-progress"))):
-        check_against_every_choice(small, f"s{n}", {**blanks, **row}, text)
+    check_every_word(small, mid_term_rows(small, 8), "--in-progress")
 
 # A change to the drawing mustn't lose one of the rarer cases unnoticed.
 assert len(seen) == 9 and min(seen.values()) >= 10, seen
@@ -150,7 +141,8 @@ assert len(seen) == 9 and min(seen.values()) >= 10, seen
 large = random_course(6, most_assignments=60, most_drops=15)
 large["categories"].append({"name": "Exam", "weight": 50, "assignments": [{"name": "Final", "points": 200}]})
 large["remaining_exam"] = "Final"
-check_promises_are_kept(large, [random_row(large) for _ in range(500)])
+rows = [random_row(large) for _ in range(500)]
+check_targets_are_kept(large, rows, statements(large, rows), more_than=100)
 
 for _ in range(20):
     check_limits(random_course(rng.randint(1, 3), 6, 3))
@@ -161,13 +153,13 @@ for c, category in enumerate(term["categories"]):
     category["drops"] = 2
     category["assignments"] += [{"name": f"a{c}.{a}", "points": rng.choice(POINTS)} for a in range(1, 8)]
 term["letters"] = {"F": 0, **{f"L{boundary}": boundary for boundary in range(50, 95, 5)}}
-check_mid_term_promises_are_kept(term, mid_term_rows(term, 300))
+check_mid_term_promises(term, mid_term_rows(term, 300))
 
 for _ in range(30):
     check_softened_zeros(random_course(rng.randint(1, 3), 6, 3))
 assert seen["a lifted zero"] >= 10 and seen["a lifted score"] >= 10, seen
 
-check_mid_term_promises_are_kept(
+check_mid_term_promises(
     with_softened_zeros(term, [0, 33, 50]), [with_missed_work(row) for row in mid_term_rows(term, 300)]
 )
 

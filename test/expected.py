@@ -4,7 +4,7 @@ import math
 from fractions import Fraction
 
 from model import (
-    BOUNDARIES, LETTERS, allowed_choices, average, best_average, exact, exact_grade, finished,
+    BOUNDARIES, LETTERS, allowed_choices, at_target, average, best_average, exact, exact_grade, finished,
     letters_above, scored, short, to_come, totals, typed_in,
 )
 
@@ -68,43 +68,27 @@ def outlook_lines(course, row, goals):
     higher = letters_above(lowest)
     if not higher:
         return lines + ["There's no higher letter."]
-    pending = list(to_come(course, row).items())
-    if len(pending) == 1:
-        return lines + points_lines(course, row, higher, goals, *pending[0])
-    return lines + percent_lines(course, row, higher, goals)
+    pending = list(to_come(course, row))
+    subject = pending[0] if len(pending) == 1 else f"each of the {len(pending)} assignments to come"
+    lines.append(f"Score needed on {subject}:")
+    return lines + [goal_line(course, row, letter, goals[letter]) for letter in reversed(higher)]
 
 
-def percent_lines(course, row, higher, goals):
-    lines = [f"Score needed on each of the {len(to_come(course, row))} assignments to come:"]
-    for letter in reversed(higher):
-        def earns(percent):
-            return letter not in letters_above(exact_grade(course, finished(course, row, percent)))
+def goal_line(course, row, letter, target):
+    """Checks that the stated target is the lowest that earns the letter, and returns its line."""
+    def earns(score):
+        return score >= 0 and letter not in letters_above(exact_grade(course, at_target(course, row, score)))
 
-        percent = goals[letter]
-        if percent is None:
-            assert not earns(100), (course, row, letter)
-            lines.append(f"{letter} out of reach")
-        else:
-            assert percent in range(1, 101) and earns(percent) and not earns(percent - 1), (course, row, letter)
-            seen["a target in percent"] += 1
-            lines.append(f"{letter} {percent}%")
-    return lines
+    points = list(to_come(course, row).values())
+    is_in_points = len(points) == 1
+    full_marks = points[0] if is_in_points else 100
+    case = (course, row, letter)
+    if target is None:
+        assert not earns(full_marks), case
+        return f"{letter} out of reach"
 
-
-def points_lines(course, row, higher, goals, exam, most):
-    lines = [f"Score needed on {exam}:"]
-    for letter in reversed(higher):
-        def earns(points):
-            grade = exact_grade(course, {**row, exam: points})
-            return points >= 0 and grade is not None and grade >= BOUNDARIES[letter]
-
-        score = goals[letter]
-        if score is None:
-            assert not earns(most), (course, row, letter)
-            lines.append(f"{letter} out of reach")
-        else:
-            assert score == most or (score < most and score.denominator == 1), (course, row, letter)
-            assert earns(score) and not earns(score - 1) and not earns(math.ceil(score) - 1), (course, row, letter)
-            seen["a target that isn't a whole number"] += score.denominator > 1
-            lines.append(f"{letter} {short(score)} of {short(most)}")
-    return lines
+    assert target == full_marks or (0 < target < full_marks and target.denominator == 1), case
+    assert earns(target) and not any(earns(lower) for lower in {target - 1, math.ceil(target) - 1}), case
+    seen["a target in percent"] += not is_in_points
+    seen["a target that isn't a whole number"] += target.denominator > 1
+    return f"{letter} {short(target)} of {short(full_marks)}" if is_in_points else f"{letter} {target}%"

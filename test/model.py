@@ -31,6 +31,12 @@ def finished(course, row, percent):
     return {**row, **{name: short(math.ceil(most * percent) / 100) for name, most in to_come(course, row).items()}}
 
 
+def at_target(course, row, target):
+    """Scores the target on all that's to come. It's points for one assignment, and a percentage for several."""
+    names = list(to_come(course, row))
+    return {**row, names[0]: short(target)} if len(names) == 1 else finished(course, row, target)
+
+
 def scored(category, row):
     return [each for each in category["assignments"] if row[each["name"]] not in ("", "to come", "excused")]
 
