@@ -1,13 +1,30 @@
 #!/usr/bin/env python3
 """Runs the built program, $PROGRAM, on random classes, and checks what it prints.
 
-A small course's statements are checked against every choice of drops. A large one is checked by
-giving each student the scores that their statement names, and then one point or one percent less.
+- Each word of a small course's statements is compared with a model that tries every choice of drops.
+- A course that's too large for that is checked by giving each student the scores that their statement
+  names, and then one point or one percent less.
+- Scores are tried at their limits and above, zeros are softened, and the letters are shuffled.
+
+`main` lists the checks. They all draw from one seed, so a new one goes last, or it changes the classes
+of those after it.
 """
-from drawing import POINTS, mid_term_rows, random_course, random_row, rng, with_missed_work, with_softened_zeros
+import contextlib
+
+from drawing import (
+    large_course, mid_term_rows, random_row, rng, small_course, term_course, with_missed_work, with_softened_zeros,
+)
 from expected import category_lines, grade_line, outlook_lines, rounded_down, seen
 from model import LETTERS, assignments, at_target, exact, exact_grade, finished, short, to_come, zero_counts_as
 from program import run, stated_goals, stated_grade, statements
+
+
+@contextlib.contextmanager
+def covering(*cases):
+    """Fails unless each case comes up ten times in the block, so that a change to the drawing can't lose one."""
+    seen.clear()
+    yield
+    assert all(seen[case] >= 10 for case in cases), (cases, seen)
 
 
 def check_against_every_choice(course, student, row, text):
@@ -125,43 +142,51 @@ def check_softened_zeros(plain):
         assert before == after or before[0] < after[0], (course, rows)
 
 
-for number in range(80):
-    is_coarse = number % 4 == 0
-    small = random_course(rng.randint(1, 3), 6, 3, all_points=[2, 4] if is_coarse else POINTS)
-    rows = [random_row(small, exam_is_to_come=n < 15, in_halves=is_coarse) for n in range(20)]
-    check_every_word(small, rows)
+def check_small_classes():
+    with covering(
+        "a pending exam", "an excused exam", "a scored exam", "no grade", "a weight of 0",
+        "a tie between drops", "a drop that changes nothing",
+        "a target in percent", "a target that isn't a whole number",
+    ):
+        for number in range(80):
+            is_coarse = number % 4 == 0
+            course = small_course(all_points=[2, 4]) if is_coarse else small_course()
+            rows = [random_row(course, exam_is_to_come=n < 15, in_halves=is_coarse) for n in range(20)]
+            check_every_word(course, rows)
 
-for _ in range(30):
-    small = random_course(rng.randint(1, 3), 5, 3)
-    check_every_word(small, mid_term_rows(small, 8), "--in-progress")
+        for _ in range(30):
+            course = small_course(most_assignments=5)
+            check_every_word(course, mid_term_rows(course, 8), "--in-progress")
 
-# A change to the drawing mustn't lose one of the rarer cases unnoticed.
-assert len(seen) == 9 and min(seen.values()) >= 10, seen
 
-large = random_course(6, most_assignments=60, most_drops=15)
-large["categories"].append({"name": "Exam", "weight": 50, "assignments": [{"name": "Final", "points": 200}]})
-large["remaining_exam"] = "Final"
-rows = [random_row(large) for _ in range(500)]
-check_targets_are_kept(large, rows, statements(large, rows), more_than=100)
+def check_large_class():
+    course = large_course()
+    rows = [random_row(course) for _ in range(500)]
+    check_targets_are_kept(course, rows, statements(course, rows), more_than=100)
 
-for _ in range(20):
-    check_limits(random_course(rng.randint(1, 3), 6, 3))
 
-# A class of 300, with 40 assignments half done and ten letters.
-term = random_course(5, most_assignments=1, most_drops=0)
-for c, category in enumerate(term["categories"]):
-    category["drops"] = 2
-    category["assignments"] += [{"name": f"a{c}.{a}", "points": rng.choice(POINTS)} for a in range(1, 8)]
-term["letters"] = {"F": 0, **{f"L{boundary}": boundary for boundary in range(50, 95, 5)}}
-check_mid_term_promises(term, mid_term_rows(term, 300))
+def check_softened_mid_term(plain):
+    course = with_softened_zeros(plain, [0, 33, 50])
+    check_mid_term_promises(course, [with_missed_work(row) for row in mid_term_rows(course, 300)])
 
-for _ in range(30):
-    check_softened_zeros(random_course(rng.randint(1, 3), 6, 3))
-assert seen["a lifted zero"] >= 10 and seen["a lifted score"] >= 10, seen
 
-check_mid_term_promises(
-    with_softened_zeros(term, [0, 33, 50]), [with_missed_work(row) for row in mid_term_rows(term, 300)]
-)
+def main():
+    check_small_classes()
+    check_large_class()
+    for _ in range(20):
+        check_limits(small_course())
 
-for _ in range(10):
-    check_letter_order(random_course(rng.randint(1, 3), 6, 3))
+    term = term_course()
+    check_mid_term_promises(term, mid_term_rows(term, 300))
+
+    with covering("a lifted zero", "a lifted score"):
+        for _ in range(30):
+            check_softened_zeros(small_course())
+    check_softened_mid_term(term)
+
+    for _ in range(10):
+        check_letter_order(small_course())
+
+
+if __name__ == "__main__":
+    main()

@@ -28,6 +28,27 @@ def random_course(category_count, most_assignments, most_drops, all_points=POINT
     return {"name": "Course", "categories": categories, "remaining_exam": exam, "letters": letters}
 
 
+def small_course(most_assignments=6, all_points=POINTS):
+    """This is small enough for the model to try every choice of drops."""
+    return random_course(rng.randint(1, 3), most_assignments, most_drops=3, all_points=all_points)
+
+
+def large_course():
+    """This has up to 360 assignments, and a final exam that weighs enough to change a letter."""
+    course = random_course(6, most_assignments=60, most_drops=15)
+    course["categories"].append({"name": "Exam", "weight": 50, "assignments": [{"name": "Final", "points": 200}]})
+    return {**course, "remaining_exam": "Final"}
+
+
+def term_course():
+    """This has 40 assignments and ten letters."""
+    course = random_course(5, most_assignments=1, most_drops=0)
+    for c, category in enumerate(course["categories"]):
+        category["drops"] = 2
+        category["assignments"] += [{"name": f"a{c}.{a}", "points": rng.choice(POINTS)} for a in range(1, 8)]
+    return {**course, "letters": {"F": 0, **{f"L{boundary}": boundary for boundary in range(50, 95, 5)}}}
+
+
 def with_softened_zeros(course, percents):
     return {**course, "categories": [{**each, "zero_counts_as": rng.choice(percents)} for each in course["categories"]]}
 

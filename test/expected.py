@@ -8,7 +8,7 @@ from model import (
     letters_above, scored, short, to_come, totals, typed_in,
 )
 
-# How often each of the rarer cases has come up.
+# How often each of the rarer cases has come up. `covering` in classes.py reads this.
 seen = collections.Counter()
 
 
