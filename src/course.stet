@@ -1,7 +1,7 @@
 // The teacher's rules for a course, which come from a JSON file.
 import json { Json }
 import ./letters { Boundary, Letter, Scale }
-import ./names { are_distinct, check_distinct, is_same_name, key_of }
+import ./names { NameKey, are_distinct, check_distinct, is_same_name, key_of }
 import ./work { Number, Possible, Weight, WholePercent }
 
 pub type Name = Text where not it.is_blank(), "can't be blank"
@@ -94,10 +94,10 @@ pub fn Course.read(source: [u8]) -> Course {
   file = json.decode_strict<CourseFile>(source) catch e { fail CourseError.malformed(e) }
 
   // Only the first mistake is reported, so a teacher would notice a change to this order.
-  check_distinct(file.categories.map(category => category.name))
-  check_assignment_names(file.categories)
+  _ = check_distinct(file.categories.map(category => category.name))
+  assignment_keys = check_assignment_names(file.categories)
   check_something_has_weight(file.categories)
-  if file.remaining_exam is some(exam) { check_remaining_exam(file.categories, exam) }
+  if file.remaining_exam is some(exam) { check_remaining_exam(exam, assignment_keys) }
   check_max_scores(file.categories)
   scale = Scale.checked(file.letters.map((name, boundary) => Letter { name, boundary }))
   Course {
@@ -125,12 +125,24 @@ pub fn Course.assignments(self) -> List<Assignment> {
   @categories.flat_map(category => category.assignments)
 }
 
+pub fn Course.assignment_keys(self) -> Set<NameKey> {
+  claim every name: Text {
+    result.has(key_of(name)) == has_assignment(@categories, name)
+  }
+
+  Set.of(@categories.flat_map(category => category.assignments.map(each => key_of(each.name))))
+}
+
 pub fn Course.is_remaining_exam(self, assignment: Assignment) -> Bool {
   @remaining_exam is some(exam) and key_of(exam) == key_of(assignment.name)
 }
 
-fn check_assignment_names(categories: [CategoryRules]) {
+// Returns the names' keys.
+fn check_assignment_names(categories: [CategoryRules]) -> Set<NameKey> {
   claim succeeds == are_distinct(assignment_names(categories))
+  claim every name: Text {
+    if succeeds { result.has(key_of(name)) == has_assignment(categories, name) }
+  }
 
   check_distinct(categories.flat_map(category => category.assignments.map(each => each.name)))
 }
@@ -141,13 +153,8 @@ fn check_something_has_weight(categories: [CategoryRules]) {
   }
 }
 
-fn check_remaining_exam(categories: [CategoryRules], exam: Str) {
-  claim succeeds == has_assignment(categories, exam)
-
-  key = key_of(exam)
-  if not categories.any(category => category.assignments.any(each => key_of(each.name) == key)) {
-    fail CourseError.unknown_exam(exam)
-  }
+fn check_remaining_exam(exam: Str, assignment_keys: Set<NameKey>) {
+  if not assignment_keys.has(key_of(exam)) { fail CourseError.unknown_exam(exam) }
 }
 
 fn check_max_scores(categories: [CategoryRules]) {

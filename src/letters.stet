@@ -75,7 +75,7 @@ pub fn Scale.checked(take letters: List<Letter>) -> Scale {
   claim if succeeds { result.letters == old letters }
 
   // Only the first mistake is reported, so a teacher would notice a change to this order.
-  check_distinct(letters.map(letter => letter.name))
+  _ = check_distinct(letters.map(letter => letter.name))
   check_own_boundaries(letters)
   check_begins_at_zero(letters)
   check_order(letters)

@@ -28,8 +28,14 @@ RepeatedName is Shown {
   fn text(self) -> LogLine { "the name {@name} is used twice" }
 }
 
-pub fn check_distinct(names: [Text]) {
+// Returns the names' keys, so that a caller needn't work them out again.
+pub fn check_distinct(names: [Text]) -> Set<NameKey> {
   claim succeeds == are_distinct(names)
+  claim if succeeds {
+    every key: NameKey {
+      result.has(key) == any name in names { key_of(name) == key }
+    }
+  }
 
   var seen = Set<NameKey>()
   for i, name in names {
@@ -39,4 +45,6 @@ pub fn check_distinct(names: [Text]) {
 
     if not seen.add(key_of(name)) { fail RepeatedName { name } }
   }
+
+  seen
 }

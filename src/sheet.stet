@@ -203,7 +203,7 @@ fn read_headings(headings: [Text], course: Course) -> Map<NameKey, Size> {
 
   claim if succeeds { are_positions_of(result, headings) }
 
-  known = Set.of(course.assignments().map(assignment => key_of(assignment.name)))
+  known = course.assignment_keys()
   if known.has(key_of(headings[0])) { fail Problem.scores_for_names(headings[0]) }
 
   // In a bare list of names, the first student would be taken for a heading.
