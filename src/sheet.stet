@@ -82,6 +82,7 @@ pub fn read(text: Str, course: Course, in_progress: Bool = false) -> List<Studen
       meaning.is_student_of(student, rows[i + 1], headings, course)
     }
 
+    // `blanks_are_allowed` needs this of every row.
     invariant every r in 1..at {
       rows[r].size == headings.size and has_required_cells(columns, rows[r], course)
     }
