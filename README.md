@@ -192,8 +192,9 @@ The files can't settle these, so there's no warning for them:
 | 101 | Python stopped partway. No statement is printed. |
 
 ## What's proved, and what's only tested
-In short, it's proved that when a statement is made, its grades, letters and targets are right for the
-two files. It's only tested that good files do get statements, and that those are written out correctly.
+In short, it's proved that when a statement is made, its grades, letters and targets follow from the two
+files by the rules below. It's only tested that valid files do get statements, and that those are written
+out correctly.
 
 The proofs start at the files' text, and stop at a statement's numbers. They don't say that a run
 succeeds, or that it can't panic. They rest on Stet's libraries for what JSON, CSV and a number mean,
@@ -203,8 +204,9 @@ and for a name's case and words.
 **The grade is fair.**
 - It's the exact weighted mean of the averages after the drops, rounded down to two places.
 - Raising scores never lowers it, even from 0. Nor does raising what a zero counts as.
-- It's the same as if excused work and work to come had never been set. So a student with 80% or more on
-  everything that was scored has 80% or more, and likewise for any other percentage.
+- It's the same as if excused work had never been set, and the grade so far leaves out work to come in the
+  same way. So a student with 80% or more on everything that was scored has a grade of 80% or more, and
+  likewise for any other percentage.
 - A zero counts as its category's `zero_counts_as` percent of the points, rounded up to a hundredth. Any
   score below that is lifted to it, and any other counts as it's written.
 
